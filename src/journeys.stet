@@ -1,0 +1,44 @@
+// What customers did: their visits to the shop, and their orders.
+import ./money { Amount }
+
+const day = 24h
+
+// A channel's window is how long before a purchase one of its visits can still earn credit.
+pub table Channel | window: Duration {
+  search          | day * 30
+  affiliate       | day * 30
+  email           | day * 14
+  social          | day * 7
+  display         | day
+  direct          | day
+}
+
+// A direct arrival's campaign is empty.
+pub data Visit { time: Moment, campaign: Text, channel: Channel }
+
+// Ties in time go by campaign, as they do in the old routine, so the order of the rows in a file
+// never decides who came first.
+pub fn Visit.is_before(self, other: Visit) -> Bool {
+  if @time != other.time { return @time < other.time }
+  if @campaign != other.campaign { return @campaign < other.campaign }
+  Int(@channel) < Int(other.channel)
+}
+
+pub data Order { time: Moment, id: Text, value: Amount }
+
+Order is Ordered
+
+// `records` has every visit that was logged, including reloads and duplicates.
+pub type Journey {
+  pub readonly customer: Text,
+  pub readonly records: List<Visit>,
+  pub readonly orders: List<Order>,
+}
+  claim @records.sorted((a, b) => a.is_before(b)) and @orders.is_sorted()
+
+pub fn Journey.new(customer: Str, take records: List<Visit>, orders: [Order]) -> Journey {
+  claim is_permutation(result.records, old records) and is_permutation(result.orders, orders)
+
+  records.sort_with((a, b) => a.is_before(b))
+  Journey { customer, records, orders: orders.sorted() }
+}
