@@ -1,0 +1,52 @@
+// Turns logged records into visits, by leaving out what the old routine counted twice.
+import ./journeys { Channel, Visit }
+
+pub const reload_gap = 30m
+
+pub fn without_duplicates(records: [Visit]) -> List<Visit> {
+  proved require records.sorted((a, b) => a.is_before(b))
+  claim result.strictly_sorted((a, b) => a.is_before(b))
+  claim every visit: Visit { result.has(visit) == records.has(visit) }
+
+  var distinct_records = copy records
+  distinct_records.dedup()
+  distinct_records
+}
+
+pub spec fn is_reload(record: Visit, records: [Visit]) -> Bool {
+  any earlier in records {
+    earlier.channel == record.channel
+      and earlier.campaign == record.campaign
+      and earlier.time < record.time <= earlier.time + reload_gap
+  }
+}
+
+// Each reload extends its visit, so a visit ends after a quiet gap. It keeps the time of its first
+// record, so reloading can't bring an old visit back inside its window.
+pub fn without_reloads(records: [Visit]) -> List<Visit> {
+  proved require records.strictly_sorted((a, b) => a.is_before(b))
+  claim every visit: Visit {
+    result.has(visit) == (records.has(visit) and not is_reload(visit, records))
+  }
+
+  var last_seen = Map<(Channel, Text), Moment>(), visits = List<Visit>()
+  for at, record in records {
+    invariant every visit: Visit {
+      visits.has(visit) == (records[..at].has(visit) and not is_reload(visit, records))
+    }
+    invariant every key, time in last_seen {
+      any seen in records[..at] { (seen.channel, seen.campaign) == key and seen.time == time }
+    }
+    invariant every seen in records[..at] {
+      last_seen.get((seen.channel, seen.campaign)) is some(time) and seen.time <= time
+    }
+
+    source = (record.channel, record.campaign)
+    is_continued = last_seen.get(source) is some(time) and record.time <= time + reload_gap
+    prove is_continued == is_reload(record, records)
+    if not is_continued { visits.push(record) }
+    last_seen[source] = record.time
+  }
+
+  visits
+}
