@@ -34,9 +34,11 @@ pub fn without_reloads(records: [Visit]) -> List<Visit> {
     invariant every visit: Visit {
       visits.has(visit) == (records[..at].has(visit) and not is_reload(visit, records))
     }
+
     invariant every key, time in last_seen {
       any seen in records[..at] { (seen.channel, seen.campaign) == key and seen.time == time }
     }
+
     invariant every seen in records[..at] {
       last_seen.get((seen.channel, seen.campaign)) is some(time) and seen.time <= time
     }

@@ -1,0 +1,108 @@
+// The new rules for which visits share a sale.
+import ./journeys { Journey, Order, Visit }
+import ./merging
+import ./shares { Credit }
+
+// The visits that are still in the running for one order after each rule. Each list is in order of
+// time, and is part of the one above it.
+pub data Shortlist {
+  logged: List<Visit>,    // Every record up to the purchase, which is what the old routine counts.
+  distinct: List<Visit>,  // Without duplicate records.
+  merged: List<Visit>,    // Without reloads.
+  recent: List<Visit>,    // Without visits that are outside their windows.
+  unspent: List<Visit>,   // Without visits that came before an earlier purchase.
+  earning: List<Visit>,   // Without direct arrivals, unless there's nothing else.
+}
+
+// Orders that are placed at the same moment don't count as earlier than each other.
+fn previous_purchase(orders: [Order], purchased: Moment) -> Moment? {
+  proved require orders.is_sorted()
+  claim if result is some(time) { time < purchased and orders.any(order => order.time == time) }
+  claim every order in orders {
+    if order.time < purchased { result is some(time) and order.time <= time }
+  }
+
+  earlier = orders[..orders.partition_point(order => order.time < purchased)]
+  earlier.last()?.time
+}
+
+fn preferring_advertising(visits: [Visit]) -> List<Visit> {
+  claim result.is_empty() == visits.is_empty()
+  claim every visit: Visit {
+    result.has(visit)
+      == (visits.has(visit)
+        and (visit.channel != :direct or visits.all(other => other.channel == :direct)))
+  }
+
+  advertising = visits.filter(visit => visit.channel != :direct)
+  if advertising.is_empty() { copy visits } else { advertising }
+}
+
+pub fn shortlist(journey: Journey, order: Order) -> Shortlist {
+  claim every visit: Visit {
+    result.unspent.has(visit) == qualifies(visit, journey, order)
+  }
+
+  claim result.earning == preferring_advertising(result.unspent)
+
+  previous = previous_purchase(journey.orders, order.time)
+  logged = journey.records.filter(record => record.time <= order.time)
+  distinct = merging.without_duplicates(logged)
+  merged = merging.without_reloads(distinct)
+  recent = merged.filter(visit => order.time - visit.time <= visit.channel.window)
+  unspent = recent.filter(visit => previous is not some(time) or visit.time > time)
+  earning = preferring_advertising(unspent)
+  Shortlist { logged, distinct, merged, recent, unspent, earning }
+}
+
+// The rules again, for one visit and with no steps.
+spec fn qualifies(visit: Visit, journey: Journey, order: Order) -> Bool {
+  journey.records.has(visit)
+    and not merging.is_reload(visit, journey.records)
+    and visit.time <= order.time
+    and order.time - visit.time <= visit.channel.window
+    and every other in journey.orders { not (visit.time <= other.time < order.time) }
+}
+
+// The new result for one of a journey's orders.
+pub fn credits(journey: Journey, order: Order) -> List<Credit> {
+  claim result.sum(credit => credit.amount.units) == order.value.units
+  claim every credit in result { credit.amount >= 0 }
+  claim every credit in result {
+    if credit.visit is some(visit) { qualifies(visit, journey, order) }
+  }
+
+  // Money is left unattributed only if no visit qualifies, and goes to a direct arrival only if no
+  // advertising visit does.
+  claim every credit in result {
+    every record in journey.records {
+      if qualifies(record, journey, order) {
+        credit.visit is some(visit) and (visit.channel != :direct or record.channel == :direct)
+      }
+    }
+  }
+
+  shares.split(order.value, shortlist(journey, order).earning)
+}
+
+// Only the set of records matters, so neither duplicating nor reordering them changes anything.
+pub proof fn duplicates_change_nothing(
+  customer: Text,
+  records: List<Visit>,
+  other_records: List<Visit>,
+  orders: List<Order>,
+  order: Order,
+) {
+  require every visit: Visit { records.has(visit) == other_records.has(visit) }
+  claim credits(Journey.new(customer, records, orders), order)
+    == credits(Journey.new(customer, other_records, orders), order)
+
+  a = Journey.new(customer, records, orders).records.filter(record => record.time <= order.time)
+  b = Journey.new(customer, other_records, orders).records
+    .filter(record => record.time <= order.time)
+  same_members_sorted(
+    merging.without_duplicates(a),
+    merging.without_duplicates(b),
+    (x, y) => x.is_before(y),
+  )
+}
