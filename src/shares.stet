@@ -25,3 +25,19 @@ pub fn split(value: Amount, visits: [Visit]) -> List<Credit> {
   amounts = Money(value).split_by_weights(weights) else panic("every weight is positive")
   List.filled_by(visits.size, at => Credit { visit: visits[at], amount: amounts[at] })
 }
+
+// Whose line a credit goes on. A campaign may run on several channels.
+pub type Earner = campaign(Text) | direct | unattributed
+
+pub fn Earner.label(self) -> Text {
+  match self {
+    :campaign(name) => name
+    :direct => "(direct)"
+    :unattributed => "(unattributed)"
+  }
+}
+
+pub fn Credit.earner(self) -> Earner {
+  visit = @visit else return :unattributed
+  if visit.channel == :direct { :direct } else { :campaign(visit.campaign) }
+}

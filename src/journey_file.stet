@@ -1,0 +1,105 @@
+// The CSV file of journeys, which has a row for each visit record and each order, in any order.
+import csv
+import time
+import ./journeys { Channel, Journey, Order, Visit }
+import ./money { Amount, Money }
+import ./shares { Earner }
+
+// A visit fills in channel and campaign, and an order fills in order and value.
+data Row { customer: Text, time: Text, channel: Channel?, campaign: Text, order: Text, value: Text }
+
+Row is csv.Csv
+
+pub table Problem     | message: Str {
+  no_customer         | "the customer is missing"
+  bad_time            | "the time should look like 2026-03-01T09:30:00Z, or end in an offset"
+  not_one_kind        | "a row needs either a channel, or an order and a value, but not both"
+  no_campaign         | "the campaign is missing"
+  direct_has_campaign | "a direct arrival can't have a campaign"
+  reserved_campaign   | "a campaign can't be called (direct) or (unattributed)"
+  bad_value           | "the value should be a whole number of cents, from 0.00 up, such as 12.50"
+  repeated_order      | "an earlier row has the same order"
+  too_much_money      | "the orders add up to more than {money.max_amount.text().with_commas()}"
+}
+
+pub data BadRow { line: Size, problem: Problem }
+pub data MissingColumn { name: Text }
+
+BadRow is Shown {
+  fn text(self) -> Text { "line {@line}: {@problem.message}" }
+}
+
+MissingColumn is Shown {
+  fn text(self) -> Text { "the header has no column named {@name}" }
+}
+
+type Event = visit(Visit) | order(Order)
+
+fn Row.event(self) -> Event {
+  if @customer.is_empty() { fail Problem.no_customer }
+  moment = time.parse(@time) else fail Problem.bad_time
+  if @channel is some(channel) {
+    if not @order.is_empty() or not @value.is_empty() { fail Problem.not_one_kind }
+    check_campaign(@campaign, channel)
+    return :visit(Visit { time: moment, campaign: @campaign, channel })
+  }
+
+  if @order.is_empty() or not @campaign.is_empty() { fail Problem.not_one_kind }
+  value = Money.read(@value) else fail Problem.bad_value
+  if value < 0 { fail Problem.bad_value }
+  :order(Order {
+    time: moment,
+    id: @order,
+    value: Amount.of(value) else fail Problem.too_much_money,
+  })
+}
+
+fn check_campaign(campaign: Str, channel: Channel) {
+  if channel == :direct and not campaign.is_empty() { fail Problem.direct_has_campaign }
+  if channel != :direct and campaign.is_empty() { fail Problem.no_campaign }
+  if campaign == Earner.direct.label() or campaign == Earner.unattributed.label() {
+    fail Problem.reserved_campaign
+  }
+}
+
+type Customer { records: List<Visit> = [], orders: List<Order> = [] }
+
+// What has been read so far.
+type Gathered {
+  customers: Map<Text, Customer> = Map(),
+  order_ids: Set<Text> = Set(),
+  sales: Amount = 0,
+}
+
+fn Gathered.add(edit self, row: Row) {
+  edit customer = @customers.get_or_insert(row.customer, Customer {})
+  match row.event() {
+    :visit(record) => customer.records.push(record)
+    :order(order) => {
+      if @order_ids.has(order.id) { fail Problem.repeated_order }
+      @order_ids.add(order.id)
+      @sales = Amount.of(@sales + order.value) else fail Problem.too_much_money
+      customer.orders.push(order)
+    }
+  }
+}
+
+// Returns the journeys in order of customer. One bad row spoils the whole file, since leaving it
+// out would move credit without anyone noticing.
+pub fn parse(text: Str) -> List<Journey> {
+  var reader = csv.named_reader(text, ','), gathered = Gathered {}
+  reader.rename_columns(name => name.trim().lower_ascii())
+  for name in csv.column_names<Row>() {
+    if not reader.names.has(name) { fail MissingColumn { name } }
+  }
+
+  while reader.next() {
+    if reader.row.all(cell => cell.is_blank()) { continue }
+    row = reader.decode<Row>(csv.RecordOptions { trim_cells: true })
+    gathered.add(row) catch problem { fail BadRow { line: reader.line, problem } }
+  }
+
+  var all = gathered.customers.map((name, rows) => Journey.new(name, rows.records, rows.orders))
+  all.sort_by(journey => journey.customer[..])
+  all
+}

@@ -1,0 +1,69 @@
+const header = "customer,time,channel,campaign,order,value\n"
+const noon = "2026-03-01T12:00:00Z"
+
+test "rows are gathered by customer, and put in order of time" {
+  all = parse(
+    header + """
+      bob,2026-03-02T00:00:00Z,,,B1,5
+      ann,2026-03-01T12:00:00Z,direct,,,
+      ,,,,,
+      ann , 2026-03-01T13:00:00+02:00 , email ,"spring, part 2",,
+      """
+  )
+  expect all.map(journey => journey.customer) == ["ann", "bob"]
+  expect all[0].records.map(record => record.campaign) == ["spring, part 2", ""]
+  expect all[0].orders.is_empty() and all[1].orders.map(order => Money(order.value)) == [5]
+}
+
+test "columns are found by name, and others are ignored" {
+  all = parse(
+    "\u{feff}Value,Order,note,Campaign,Channel,Time,Customer\r\n1.50,A,x,,,{noon},ann\r\n"
+  )
+  expect all[0].orders[0].value == 1.50
+}
+
+test "every column is needed, even with no rows" {
+  expect parse(header).is_empty()
+  expect parse("") fails MissingColumn { name: "customer" }
+  expect parse("customer,time,channel,campaign,order\n") fails MissingColumn { name: "value" }
+}
+
+test "a bad row is refused with its line" {
+  cases: List<(Text, Problem)> = [
+    (",{noon},email,spring,,", :no_customer),
+    ("ann,2026-03-01 12:00,email,spring,,", :bad_time),
+    ("ann,{noon},,,,", :not_one_kind),
+    ("ann,{noon},email,spring,B,1", :not_one_kind),
+    ("ann,{noon},email,spring,,1", :not_one_kind),
+    ("ann,{noon},,spring,B,1", :not_one_kind),
+    ("ann,{noon},email,,,", :no_campaign),
+    ("ann,{noon},direct,spring,,", :direct_has_campaign),
+    ("ann,{noon},email,(direct),,", :reserved_campaign),
+    ("ann,{noon},email,(unattributed),,", :reserved_campaign),
+    ("ann,{noon},,,B,", :bad_value),
+    ("ann,{noon},,,B,-0.01", :bad_value),
+    ("ann,{noon},,,B,1.005", :bad_value),
+    ("bob,{noon},,,A,1", :repeated_order),
+    ("ann,{noon},,,B,999999999999999.01", :too_much_money),
+    ("ann,{noon},,,B,2000000000000000", :too_much_money),
+  ]
+  for (row, expected) in cases {
+    _ = parse("{header}ann,{noon},,,A,1\n{row}\n") catch BadRow(bad) {
+      expect bad == BadRow { line: 3, problem: expected }
+      continue
+    }
+
+    panic("{row} was accepted")
+  }
+}
+
+test "an unknown channel is refused" {
+  expect parse("{header}ann,{noon},radio,spring,,\n") fails csv.RecordError { line: 2, .. }
+}
+
+test "a damaged file is read or refused, and never panics" (position: u16, new_byte: u8?) {
+  var input = concat([header, "ann,{noon},email,\"spring\",,\nann,{noon},,,A,12.50\n"])
+  index = Int(position) % input.size
+  if new_byte is some(byte) { input[index] = byte } else { input.truncate(index) }
+  _ = parse(input.utf8_lossy()) catch _ {}
+}
