@@ -1,0 +1,23 @@
+// The new credits as CSV, with a row for each visit that shares an order.
+import csv
+import time
+import ./attribution
+import ./journeys { Journey }
+
+pub fn write<E>(all: [Journey], add: fn([u8]) fails E) {
+  var sheet = csv.Writer.for_people(',', line_ending: :lf)
+  sheet.write_row(["customer", "order", "visited", "channel", "campaign", "credit"])
+  add(sheet.take_text())
+  for journey in all {
+    for order in journey.orders {
+      for credit in attribution.credits(journey, order) {
+        visited = credit.visit.map(visit => "{time.Timestamp.of(visit.time)}") else ""
+        channel = credit.visit?.channel.name else ""
+        campaign = credit.earner().label()
+        sheet.write_row([journey.customer, order.id, visited, channel, campaign, "{credit.amount}"])
+      }
+
+      add(sheet.take_text())
+    }
+  }
+}
