@@ -103,3 +103,27 @@ pub fn parse(text: Str) -> List<Journey> {
   all.sort_by(journey => journey.customer[..])
   all
 }
+
+pub fn header() -> Text { csv.column_names<Row>().join(",") + "\n" }
+
+// Returns one customer's rows in order of time, for `parse` to read.
+pub fn rows(journey: Journey) -> Text {
+  var timed = List<(Moment, List<Text>)>()
+  for record in journey.records {
+    timed.push((record.time, [record.channel.name, record.campaign, "", ""]))
+  }
+
+  for order in journey.orders {
+    timed.push((order.time, ["", "", order.id, "{order.value}"]))
+  }
+
+  timed.sort_by(row => row.0)
+
+  var sheet = csv.Writer.for_programs(',', line_ending: :lf)
+  for (moment, cells) in timed {
+    start: List<Text> = [journey.customer, "{time.Timestamp.of(moment)}"]
+    sheet.write_row(start + cells)
+  }
+
+  sheet.take_text()
+}

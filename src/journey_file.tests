@@ -1,9 +1,10 @@
-const header = "customer,time,channel,campaign,order,value\n"
+import ./invent
+
 const noon = "2026-03-01T12:00:00Z"
 
 test "rows are gathered by customer, and put in order of time" {
   all = parse(
-    header + """
+    header() + """
       bob,2026-03-02T00:00:00Z,,,B1,5
       ann,2026-03-01T12:00:00Z,direct,,,
       ,,,,,
@@ -23,7 +24,7 @@ test "columns are found by name, and others are ignored" {
 }
 
 test "every column is needed, even with no rows" {
-  expect parse(header).is_empty()
+  expect parse(header()).is_empty()
   expect parse("") fails MissingColumn { name: "customer" }
   expect parse("customer,time,channel,campaign,order\n") fails MissingColumn { name: "value" }
 }
@@ -48,7 +49,7 @@ test "a bad row is refused with its line" {
     ("ann,{noon},,,B,2000000000000000", :too_much_money),
   ]
   for (row, expected) in cases {
-    _ = parse("{header}ann,{noon},,,A,1\n{row}\n") catch BadRow(bad) {
+    _ = parse("{header()}ann,{noon},,,A,1\n{row}\n") catch BadRow(bad) {
       expect bad == BadRow { line: 3, problem: expected }
       continue
     }
@@ -58,12 +59,18 @@ test "a bad row is refused with its line" {
 }
 
 test "an unknown channel is refused" {
-  expect parse("{header}ann,{noon},radio,spring,,\n") fails csv.RecordError { line: 2, .. }
+  expect parse("{header()}ann,{noon},radio,spring,,\n") fails csv.RecordError { line: 2, .. }
 }
 
 test "a damaged file is read or refused, and never panics" (position: u16, new_byte: u8?) {
-  var input = concat([header, "ann,{noon},email,\"spring\",,\nann,{noon},,,A,12.50\n"])
+  var input = concat([header(), "ann,{noon},email,\"spring\",,\nann,{noon},,,A,12.50\n"])
   index = Int(position) % input.size
   if new_byte is some(byte) { input[index] = byte } else { input.truncate(index) }
   _ = parse(input.utf8_lossy()) catch _ {}
+}
+
+test "a made-up journey reads back as it was written" (seed: Int, number: u16) {
+  journey = invent.journey(seed, number)
+  is_empty = journey.records.is_empty() and journey.orders.is_empty()
+  expect parse(header() + rows(journey)) == if is_empty { [] } else { [journey] }
 }

@@ -3,6 +3,7 @@ import cli
 import io
 import system
 import ./credit_sheet
+import ./invent
 import ./journey_file
 import ./journeys { Journey }
 
@@ -11,9 +12,18 @@ import ./journeys { Journey }
 data Options { command: Command }
 
 type Command =
+  | invent(Invention)            // print made-up journeys as CSV
   | split(file: cli.FileOrDash)  // print each order's new credits as CSV
 
+data Invention {
+  customers: Count = 1000,  // how many customers to make up
+  seed: Int = 1,            // the same seed gives the same journeys
+}
+
+type Count = Int where it >= 0
+
 Options is cli.Cli { command as "COMMAND" }
+Invention is cli.Cli { customers as "--customers N", seed as "--seed N" }
 
 type Failure { exit_code: u8, message: Text }
 
@@ -28,6 +38,10 @@ fn read_journeys(file: cli.FileOrDash) -> List<Journey> {
 
 fn run(command: Command, add: fn([u8]) fails io.Error) {
   match command {
+    :invent(Invention { customers, seed }) => {
+      add(journey_file.header())
+      for number in 1..=customers { add(journey_file.rows(invent.journey(seed, number))) }
+    }
     :split(file) => credit_sheet.write(read_journeys(file), add)
   }
 }

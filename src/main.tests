@@ -48,6 +48,16 @@ test "a campaign's name can't run as a spreadsheet formula" with scenarios {
   })
 }
 
+test "made-up journeys can be split" with scenarios {
+  with_tool(() => {
+    made_up = run_command("invent --customers 20 --seed 3").stdout
+    expect made_up != run_command("invent --customers 20").stdout
+    expect run_command("split -", input: made_up).stdout.contains("c0020,c0020-1,")
+    expect run_command("invent --customers 0") == CommandResult { stdout: header }
+    expect run_command("invent --customers -1").exit_code == 2
+  })
+}
+
 test "input that can't be used is refused, and nothing is printed" with scenarios {
   with_tool(() => {
     expect run_command("split x") == refused(2, "\"x\": no such file or folder")
