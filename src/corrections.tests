@@ -1,0 +1,58 @@
+import ./journey_file
+
+const example: [u8] = embed "../examples/journeys.csv"
+
+fn example_stages(id: Str) -> [Tally; stage_count] {
+  for journey in journey_file.parse(example.utf8_lossy()) {
+    if journey.orders.first_where(order => order.id == id) is some(order) {
+      return stages(journey, order)
+    }
+  }
+
+  panic("the example has no order {id}")
+}
+
+fn corrections_to(id: Str) -> List<Correction> {
+  all = example_stages(id)
+  Correction.all.filter(correction => all[Int(correction)] != all[Int(correction) + 1])
+}
+
+test "each of the example's orders is changed by the corrections that it was written for" {
+  expect corrections_to("A1") == [:two_visits]
+  expect corrections_to("B1") == [:rounding]
+  expect corrections_to("C1") == [:duplicates]
+  expect corrections_to("D1") == [:reloads]
+  expect corrections_to("E1") == [:windows]
+  expect corrections_to("F1").is_empty()
+  expect corrections_to("F2") == [:repeats]
+  expect corrections_to("G1") == [:direct]
+  expect corrections_to("H1").is_empty()
+}
+
+test "a sale with no visit is unattributed at every stage" {
+  order = Order { time: Moment.epoch(), id: "A", value: 5 }
+  for stage in stages(Journey.new("ann", [], [order]), order) {
+    expect stage.size == 1 and stage[:unattributed] == 5
+  }
+}
+
+test "an old answer that the known faults don't explain is refused" {
+  answers: List<List<(Text, Money)>> = [
+    [],
+    [("shoes", 40)],
+    [("shoes", 50), ("newsletter", 50)],
+    [("shoes", 40.02), ("newsletter", 39.98)],
+    [("shoes", 40), ("banners", 40)],
+    [("shoes", 40), ("newsletter", 40), ("banners", 20)],
+    [("shoes", 40), ("newsletter", Money.units(Int.min_value()))],
+  ]
+  Legacy.split_sale.answer_next(Map.of_pairs(answers[each(0..answers.size)]))
+  expect example_stages("A1") fails Unexplained { order: "A1" }
+}
+
+test "the real old routine is explained for any value" (value: Amount, count: u8) {
+  order = Order { time: Moment.epoch(), id: "A", value }
+  records =
+    List.filled_by(count, at => Visit { time: order.time, campaign: "{at}", channel: :email })
+  _ = stages(Journey.new("ann", records, [order]), order)
+}
