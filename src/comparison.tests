@@ -1,0 +1,19 @@
+import ./invent
+import ./journeys { Visit }
+
+test "made-up journeys meet every correction, and only the arithmetic changes the total" {
+  comparison = Comparison.of(List.filled_by(300, number => invent.journey(1, number)))
+  total = comparison.total()
+  expect total.old_credit() < comparison.sales and total.new_credit() == comparison.sales
+  for correction in Correction.all {
+    expect comparison.orders_changed_by(correction) > 0
+    expect correction.cause == :arithmetic or total.change(correction) == 0
+  }
+}
+
+test "an order of 0.00 is counted, but never as changed" {
+  order = Order { time: Moment.epoch(), id: "free", value: 0 }
+  stale = Visit { time: order.time - 48h, campaign: "banners", channel: :display }
+  comparison = Comparison.of([Journey.new("ann", [stale], [order])])
+  expect comparison.order_count == 1 and comparison.orders_changed_by(:windows) == 0
+}
