@@ -13,14 +13,14 @@ pub table Cause   | title: Str {
 
 // Each correction is made on top of those above it. The arithmetic comes first, so that all the
 // others only move money between campaigns.
-pub table Correction | title: Str   | cause: Cause {
-  two_visits         | "Two visits" | :arithmetic
-  rounding           | "Rounding"   | :arithmetic
-  duplicates         | "Duplicates" | :double_counting
-  reloads            | "Reloads"    | :double_counting
-  windows            | "Windows"    | :policy
-  repeats            | "Repeats"    | :policy
-  direct             | "Direct"     | :policy
+pub table Correction | title: Str   | cause: Cause     | rule: Str {
+  two_visits         | "Two visits" | :arithmetic      | "two visits share all of a sale, and not 80%"
+  rounding           | "Rounding"   | :arithmetic      | "rounding neither loses nor invents a cent"
+  duplicates         | "Duplicates" | :double_counting | "a record that was logged twice counts once"
+  reloads            | "Reloads"    | :double_counting | "a reload is part of the visit before it"
+  windows            | "Windows"    | :policy          | "a visit expires after its channel's window"
+  repeats            | "Repeats"    | :policy          | "a purchase uses up the visits before it"
+  direct             | "Direct"     | :policy          | "direct arrivals give way to advertising"
 }
 
 pub type Tally = Map<Earner, Money>

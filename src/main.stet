@@ -2,18 +2,22 @@
 import cli
 import io
 import system
+import ./comparison { Comparison }
+import ./corrections { Unexplained }
 import ./credit_sheet
 import ./invent
 import ./journey_file
 import ./journeys { Journey }
+import ./report
 
 // Divides each sale among the visits that led to it. FILE is a CSV of journeys, or - for standard
 // input.
 data Options { command: Command }
 
 type Command =
-  | invent(Invention)            // print made-up journeys as CSV
-  | split(file: cli.FileOrDash)  // print each order's new credits as CSV
+  | invent(Invention)              // print made-up journeys as CSV
+  | compare(file: cli.FileOrDash)  // explain each campaign's change from the old routine
+  | split(file: cli.FileOrDash)    // print each order's new credits as CSV
 
 data Invention {
   customers: Count = 1000,  // how many customers to make up
@@ -42,6 +46,7 @@ fn run(command: Command, add: fn([u8]) fails io.Error) {
       add(journey_file.header())
       for number in 1..=customers { add(journey_file.rows(invent.journey(seed, number))) }
     }
+    :compare(file) => add(report.campaigns(Comparison.of(read_journeys(file))))
     :split(file) => credit_sheet.write(read_journeys(file), add)
   }
 }
@@ -52,6 +57,8 @@ fn main() -> u8 {
     return match e {
       Failure(failure) =>
         io.report(failure.exit_code, "credit: {system.unquoted_line(failure.message)}")
+      Unexplained(unexplained) =>
+        io.report(4, "credit: no correction explains the old answer for order {unexplained.order}")
       io.Error(error) => io.report(3, "credit: the output is incomplete: {error}")
     }
   }

@@ -12,6 +12,9 @@ END
 "$PROGRAM" split journeys.csv > credits.csv
 grep -qx 'ann,A1,2026-03-01T09:00:00Z,search,shoes,50.00' credits.csv
 
+"$PROGRAM" compare journeys.csv > report
+grep -qx '1 order, worth 100.00. The old routine accounts for 80.00.' report
+
 code=0
 "$PROGRAM" split missing.csv 2> error || code=$?
 test "$code" = 2

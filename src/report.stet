@@ -1,0 +1,75 @@
+// Lays out a comparison for people to read.
+import unicode { Align }
+import ./comparison { Comparison, Line }
+import ./corrections { Cause, Correction }
+import ./money { Money }
+import ./shares { Earner }
+
+pub fn campaigns(comparison: Comparison) -> Text {
+  orders = comparison.order_count.with_noun("order", "orders")
+  old_total = amount(comparison.total().old_credit())
+  summary =
+    "{orders}, worth {amount(comparison.sales)}. The old routine accounts for {old_total}.\n"
+  [summary, by_cause(comparison), by_correction(comparison), legend(comparison)].join("\n")
+}
+
+fn by_cause(comparison: Comparison) -> Text {
+  var headings: List<Text> = ["Old"]
+  for cause in Cause.all { headings.push(cause.title) }
+  headings.push("New")
+  campaign_table(comparison, headings, line => {
+    var cells: List<Text> = [amount(line.old_credit())]
+    for cause in Cause.all { cells.push(change(line.change_from(cause))) }
+    cells.push(amount(line.new_credit()))
+    cells
+  })
+}
+
+fn by_correction(comparison: Comparison) -> Text {
+  headings = Correction.all.map(correction => "{correction.title}")
+  campaign_table(
+    comparison,
+    headings,
+    line => Correction.all.map(step => change(line.change(step))),
+  )
+}
+
+fn legend(comparison: Comparison) -> Text {
+  var rows: List<List<Text>> = [["Correction", "Cause", "Orders changed", "New rule"]]
+  for correction in Correction.all {
+    changed = comparison.orders_changed_by(correction).with_commas()
+    rows.push([correction.title, correction.cause.title, changed, correction.rule])
+  }
+
+  unicode.format_table(rows, [:left, :left, :right])
+}
+
+// Has a row for each earner, and then one for the total.
+fn campaign_table(comparison: Comparison, headings: [Text], cells: fn(Line) -> List<Text>) -> Text {
+  var earners = comparison.lines.keys(), rows: List<List<Text>> = [row("Campaign", headings)]
+  earners.sort_by(earner => (rank(earner), -comparison.lines[earner].new_credit(), earner.label()))
+  for earner in earners {
+    rows.push(row(earner.label(), cells(comparison.lines[earner])))
+  }
+
+  rows.push(row("Total", cells(comparison.total())))
+  unicode.format_table(rows, [Align.left] + List.filled(headings.size, Align.right))
+}
+
+table rank(earner: Earner) -> Int {
+  :campaign(_)  => 0
+  :direct       => 1
+  :unattributed => 2
+}
+
+fn row(label: Str, cells: [Text]) -> List<Text> {
+  var all: List<Text> = [label]
+  all.extend(cells)
+  all
+}
+
+fn amount(value: Money) -> Text { value.text().with_commas() }
+
+fn change(value: Money) -> Text {
+  if value == 0 { "." } else if value > 0 { "+{amount(value)}" } else { amount(value) }
+}
