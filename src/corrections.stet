@@ -105,3 +105,27 @@ pub fn stages(journey: Journey, order: Order) -> [Tally; stage_count] {
     split(order.value, visits.earning),
   ]
 }
+
+// What became of one record, for one order.
+pub type Fate = shares_sale | after_purchase | removed_by(Correction)
+
+// Returns the fate of each of the journey's records.
+pub fn fates(journey: Journey, order: Order) -> List<Fate> {
+  visits = attribution.shortlist(journey, order)
+  survivors: List<(Correction, Set<Visit>)> = [
+    (:reloads, Set.of(visits.merged)),
+    (:windows, Set.of(visits.recent)),
+    (:repeats, Set.of(visits.unspent)),
+    (:direct, Set.of(visits.earning)),
+  ]
+  List.filled_by(journey.records.size, at => {
+    record = journey.records[at]
+    if record.time > order.time { return :after_purchase }
+    if journey.records.get(at - 1) == record { return :removed_by(:duplicates) }
+    for (correction, kept) in survivors {
+      if not kept.has(record) { return :removed_by(correction) }
+    }
+
+    :shares_sale
+  })
+}

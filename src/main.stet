@@ -15,9 +15,10 @@ import ./report
 data Options { command: Command }
 
 type Command =
-  | invent(Invention)              // print made-up journeys as CSV
+  | invent(Invention)  // print made-up journeys as CSV
   | compare(file: cli.FileOrDash)  // explain each campaign's change from the old routine
-  | split(file: cli.FileOrDash)    // print each order's new credits as CSV
+  | explain(file: cli.FileOrDash, order: Text)  // show what happened to one order
+  | split(file: cli.FileOrDash)  // print each order's new credits as CSV
 
 data Invention {
   customers: Count = 1000,  // how many customers to make up
@@ -40,6 +41,16 @@ fn read_journeys(file: cli.FileOrDash) -> List<Journey> {
   journey_file.parse(text) catch e { fail Failure { exit_code: 1, message: "{e}" } }
 }
 
+fn explain(all: [Journey], id: Str) -> Text {
+  for journey in all {
+    if journey.orders.first_where(order => order.id == id) is some(order) {
+      return report.one_order(journey, order)
+    }
+  }
+
+  fail Failure { exit_code: 1, message: "the file has no order {id}" }
+}
+
 fn run(command: Command, add: fn([u8]) fails io.Error) {
   match command {
     :invent(Invention { customers, seed }) => {
@@ -47,6 +58,7 @@ fn run(command: Command, add: fn([u8]) fails io.Error) {
       for number in 1..=customers { add(journey_file.rows(invent.journey(seed, number))) }
     }
     :compare(file) => add(report.campaigns(Comparison.of(read_journeys(file))))
+    :explain(file, id) => add(explain(read_journeys(file), id))
     :split(file) => credit_sheet.write(read_journeys(file), add)
   }
 }

@@ -1,7 +1,10 @@
 // Lays out a comparison for people to read.
+import printf
+import time
 import unicode { Align }
 import ./comparison { Comparison, Line }
-import ./corrections { Cause, Correction }
+import ./corrections { Cause, Correction, Fate }
+import ./journeys { Journey, Order }
 import ./money { Money }
 import ./shares { Earner }
 
@@ -11,6 +14,42 @@ pub fn campaigns(comparison: Comparison) -> Text {
   summary =
     "{orders}, worth {amount(comparison.sales)}. The old routine accounts for {old_total}.\n"
   [summary, by_cause(comparison), by_correction(comparison), legend(comparison)].join("\n")
+}
+
+// Shows what became of each of the customer's records, and then the order's own changes.
+pub fn one_order(journey: Journey, order: Order) -> Text {
+  var comparison = Comparison.new()
+  comparison.add(journey, order)
+  placed = time.Timestamp.of(order.time)
+  summary = printf.replace_control_chars(
+    "Order {order.id}, worth {amount(order.value)}, was placed by {journey.customer} at {placed}."
+  )
+  [summary + "\n", records(journey, order), by_cause(comparison), by_correction(comparison)].join(
+    "\n"
+  )
+}
+
+fn records(journey: Journey, order: Order) -> Text {
+  var rows: List<List<Text>> = [["Visited", "Channel", "Campaign", "Under the new rules"]]
+  for at, fate in corrections.fates(journey, order) {
+    record = journey.records[at]
+    rows.push([
+      "{time.Timestamp.of(record.time)}",
+      record.channel.name,
+      record.campaign,
+      describe(fate),
+    ])
+  }
+
+  unicode.format_table(rows, [])
+}
+
+fn describe(fate: Fate) -> Text {
+  match fate {
+    :shares_sale => "shares the sale"
+    :after_purchase => "nothing: it came after the purchase"
+    :removed_by(correction) => "nothing: {correction.rule}"
+  }
 }
 
 fn by_cause(comparison: Comparison) -> Text {
