@@ -22,3 +22,20 @@ marketing team should confirm them.
 4. Duplicating a visit record never changes the new result.
 5. A sale isn't left unattributed while a visit qualifies for it.
 6. Each campaign's old credit, plus the changes listed for it, is exactly its new credit.
+
+## Other rules
+- A visit at the very moment of a purchase counts for it, and not for the next. A visit that's
+  exactly as old as its window still earns.
+- Orders that a customer places at the same moment share the same visits.
+- A purchase doesn't end a visit, so a reload after it is still a reload.
+- Visits at the same moment go in order of campaign, and then of channel as README.md lists them.
+- Spare cents go to the shares that rounding cut most, and then to the earliest.
+- A campaign that runs on several channels has one line.
+- The old routine says nothing of a sale with no visit. The comparison shows it as unattributed, and
+  not as lost.
+- One bad row refuses the whole file. That includes a repeated order, a refund (a negative value), a
+  fraction of a cent, an unknown channel, and a campaign called (direct) or (unattributed).
+- A file's orders may add up to at most 1,000,000,000,000,000.00, so that every total is exact.
+- Spaces around a cell, blank rows and other columns are ignored. Names are case-sensitive, apart
+  from the columns'.
+- `split` puts a ' before a name that a spreadsheet would run as a formula.
