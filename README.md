@@ -72,9 +72,10 @@ For any customer's journey, under the new rules:
 **Checked on every order that's compared:** the Python's answer is what its known faults would give,
 within a cent for each record. Nothing is proved about the Python.
 
-**Only tested:** the lengths of the windows and of the reload gap, the 40/20/40 shares, which
-correction gets each change, adding up over orders, reading the file, making up journeys, and all
-that's printed. `split` and `compare` are checked against a separate slow model.
+**Only tested:** the lengths of the windows and of the reload gap, the order of visits, the 40/20/40
+shares, which campaign's line a visit belongs on, which correction gets each change, adding up over
+orders, reading the file, making up journeys, and all that's printed. `split` and `compare` are
+checked against a separate slow model.
 
 The file is held in memory. Half a million customers (3.6 million rows) took 750 MB, with 3 seconds
 to split and 12 to compare. Each order goes through all of its customer's records, so one customer
