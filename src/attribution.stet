@@ -1,5 +1,5 @@
 // The new rules for which visits share a sale.
-import ./journeys { Journey, Order, Visit }
+import ./journeys { Journey, Order, Visit, is_in_order }
 import ./merging
 import ./shares { Credit }
 
@@ -28,6 +28,7 @@ fn previous_purchase(orders: [Order], purchased: Moment) -> Moment? {
 
 fn preferring_advertising(visits: [Visit]) -> List<Visit> {
   claim result.is_empty() == visits.is_empty()
+  claim if is_in_order(visits) { is_in_order(result) }
   claim every visit: Visit {
     result.has(visit)
       == (visits.has(visit)
@@ -44,6 +45,8 @@ pub fn shortlist(journey: Journey, order: Order) -> Shortlist {
   }
 
   claim result.earning == preferring_advertising(result.unspent)
+  claim every visit: Visit { result.earning.has(visit) == earns(visit, journey, order) }
+  claim is_in_order(result.earning)
 
   previous = previous_purchase(journey.orders, order.time)
   logged = journey.records.filter(record => record.time <= order.time)
@@ -64,6 +67,14 @@ spec fn qualifies(visit: Visit, journey: Journey, order: Order) -> Bool {
     and every other in journey.orders { not (visit.time <= other.time < order.time) }
 }
 
+// A direct arrival gives way to any advertising visit that qualifies.
+pub spec fn earns(visit: Visit, journey: Journey, order: Order) -> Bool {
+  qualifies(visit, journey, order)
+    and (visit.channel != :direct or every other in journey.records {
+      other.channel == :direct or not qualifies(other, journey, order)
+    })
+}
+
 // The new result for one of a journey's orders.
 pub fn credits(journey: Journey, order: Order) -> List<Credit> {
   claim result.sum(credit => credit.amount.units) == order.value.units
@@ -80,6 +91,24 @@ pub fn credits(journey: Journey, order: Order) -> List<Credit> {
         credit.visit is some(visit) and (visit.channel != :direct or record.channel == :direct)
       }
     }
+  }
+
+  // Each visit that earns has exactly one credit, and no other visit has any.
+  claim every visit: Visit {
+    result.count(credit => credit.visit == visit)
+      == if earns(visit, journey, order) { 1 } else { 0 }
+  }
+
+  // They're in order of time, so the larger shares go to the earliest and the latest.
+  claim every at in 1..result.size {
+    result[at - 1].visit is some(earlier)
+      and result[at].visit is some(later)
+      and earlier.time <= later.time
+      and earlier.is_before(later)
+  }
+
+  claim every at, credit in result {
+    shares.is_fair_share(credit.amount.units, order.value.units, at, result.size)
   }
 
   shares.split(order.value, shortlist(journey, order).earning)

@@ -24,6 +24,11 @@ pub fn Visit.is_before(self, other: Visit) -> Bool {
   Int(@channel) < Int(other.channel)
 }
 
+// Also rules out a visit that's listed twice.
+pub spec fn is_in_order(visits: [Visit]) -> Bool {
+  visits.strictly_sorted((a, b) => a.is_before(b))
+}
+
 pub data Order { time: Moment, id: Text, value: Amount }
 
 Order is Ordered

@@ -1,11 +1,11 @@
 // Turns logged records into visits, by leaving out what the old routine counted twice.
-import ./journeys { Channel, Visit }
+import ./journeys { Channel, Visit, is_in_order }
 
 pub const reload_gap = 30m
 
 pub fn without_duplicates(records: [Visit]) -> List<Visit> {
   proved require records.sorted((a, b) => a.is_before(b))
-  claim result.strictly_sorted((a, b) => a.is_before(b))
+  claim is_in_order(result)
   claim every visit: Visit { result.has(visit) == records.has(visit) }
 
   var distinct_records = copy records
@@ -24,7 +24,8 @@ pub spec fn is_reload(record: Visit, records: [Visit]) -> Bool {
 // Each reload extends its visit, so a visit ends after a quiet gap. It keeps the time of its first
 // record, so reloading can't bring an old visit back inside its window.
 pub fn without_reloads(records: [Visit]) -> List<Visit> {
-  proved require records.strictly_sorted((a, b) => a.is_before(b))
+  proved require is_in_order(records)
+  claim is_in_order(result)
   claim every visit: Visit {
     result.has(visit) == (records.has(visit) and not is_reload(visit, records))
   }

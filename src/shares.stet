@@ -12,6 +12,26 @@ fn weight(position: Int, count: Size) -> Int {
   if is_end and count > 2 { 2 * (count - 2) } else { 1 }
 }
 
+// Whether `cents` is less than a cent from its exact share of `value`, in the rule's own terms and
+// with no weights.
+pub spec fn is_fair_share(cents: Int, value: Int, position: Int, count: Int) -> Bool {
+  if count <= 2 { return -count < count * cents - value < count }
+  if position == 0 or position == count - 1 { return -100 < 100 * cents - 40 * value < 100 }
+  between = count - 2
+  -100 * between < 100 * between * cents - 20 * value < 100 * between
+}
+
+proof fn weights_are_fair(cents: Int, value: Int, position: Size, count: Size, whole: Int) {
+  require position < count, whole == if count <= 2 { count } else { 5 * (count - 2) }
+  require -whole < cents * whole - value * weight(position, count) < whole
+  claim is_fair_share(cents, value, position, count)
+
+  if count > 2 and (position == 0 or position == count - 1) {
+    prove cents * whole - value * weight(position, count) == (count - 2) * (5 * cents - 2 * value)
+    prove -5 < 5 * cents - 2 * value < 5
+  }
+}
+
 // `visits` is in order of time.
 pub fn split(value: Amount, visits: [Visit]) -> List<Credit> {
   claim result.sum(credit => credit.amount.units) == value.units
@@ -20,9 +40,26 @@ pub fn split(value: Amount, visits: [Visit]) -> List<Credit> {
     if credit.visit is some(visit) { visits.has(visit) } else { visits.is_empty() }
   }
 
+  claim result.size == max(visits.size, 1)
+  claim every at, credit in result { credit.visit == visits.get(at) }
+  claim every at, credit in result {
+    is_fair_share(credit.amount.units, value.units, at, result.size)
+  }
+
   if visits.is_empty() { return [Credit { visit: none, amount: value }] }
   weights = List.filled_by(visits.size, position => weight(position, visits.size))
   amounts = Money(value).split_by_weights(weights) else panic("every weight is positive")
+  prove if visits.size <= 2 { weights.sum() == visits.size }
+  prove if visits.size > 2 { weights.sum() == 5 * (visits.size - 2) } by {
+    sum_bounds(weights[1..visits.size - 1], weight => weight, 1, 1)
+  }
+
+  prove every at, amount in amounts {
+    is_fair_share(amount.units, value.units, at, visits.size)
+  } by {
+    weights_are_fair(amount.units, value.units, at, visits.size, weights.sum())
+  }
+
   List.filled_by(visits.size, at => Credit { visit: visits[at], amount: amounts[at] })
 }
 
