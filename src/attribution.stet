@@ -40,13 +40,30 @@ fn preferring_advertising(visits: [Visit]) -> List<Visit> {
 }
 
 pub fn shortlist(journey: Journey, order: Order) -> Shortlist {
+  // A record is there as often as it was logged.
+  claim every visit: Visit {
+    result.logged.count_of(visit)
+      == if visit.time <= order.time { journey.records.count_of(visit) } else { 0 }
+  }
+
+  claim every visit: Visit {
+    result.distinct.has(visit) == is_logged(visit, journey, order)
+  }
+
+  claim every visit: Visit {
+    result.merged.has(visit) == starts_visit(visit, journey, order)
+  }
+
+  claim every visit: Visit { result.recent.has(visit) == is_recent(visit, journey, order) }
   claim every visit: Visit {
     result.unspent.has(visit) == qualifies(visit, journey, order)
   }
 
-  claim result.earning == preferring_advertising(result.unspent)
   claim every visit: Visit { result.earning.has(visit) == earns(visit, journey, order) }
-  claim is_in_order(result.earning)
+  claim result.earning == preferring_advertising(result.unspent)
+  claim result.logged.sorted((a, b) => a.is_before(b))
+  claim is_in_order(result.distinct) and is_in_order(result.merged) and is_in_order(result.recent)
+  claim is_in_order(result.unspent) and is_in_order(result.earning)
 
   previous = previous_purchase(journey.orders, order.time)
   logged = journey.records.filter(record => record.time <= order.time)
@@ -58,12 +75,21 @@ pub fn shortlist(journey: Journey, order: Order) -> Shortlist {
   Shortlist { logged, distinct, merged, recent, unspent, earning }
 }
 
-// The rules again, for one visit and with no steps.
-spec fn qualifies(visit: Visit, journey: Journey, order: Order) -> Bool {
-  journey.records.has(visit)
-    and not merging.is_reload(visit, journey.records)
-    and visit.time <= order.time
-    and order.time - visit.time <= visit.channel.window
+// The rules again, for one record and with no lists. Each adds one rule to the one above it.
+pub spec fn is_logged(visit: Visit, journey: Journey, order: Order) -> Bool {
+  journey.records.has(visit) and visit.time <= order.time
+}
+
+pub spec fn starts_visit(visit: Visit, journey: Journey, order: Order) -> Bool {
+  is_logged(visit, journey, order) and not merging.is_reload(visit, journey.records)
+}
+
+pub spec fn is_recent(visit: Visit, journey: Journey, order: Order) -> Bool {
+  starts_visit(visit, journey, order) and order.time - visit.time <= visit.channel.window
+}
+
+pub spec fn qualifies(visit: Visit, journey: Journey, order: Order) -> Bool {
+  is_recent(visit, journey, order)
     and every other in journey.orders { not (visit.time <= other.time < order.time) }
 }
 
