@@ -1,6 +1,7 @@
 // Goes from the old routine's answer for an order to the new one, a correction at a time.
-import ./attribution
-import ./journeys { Journey, Order, Visit }
+import ./attribution { Shortlist }
+import ./merging
+import ./journeys { Journey, Order, Visit, is_in_order }
 import ./legacy { Legacy, Record }
 import ./money { Amount, Money }
 import ./shares { Credit, Earner }
@@ -45,9 +46,31 @@ pub fn tally(credits: [Credit]) -> Tally {
 
 fn split(value: Amount, visits: [Visit]) -> Tally { tally(shares.split(value, visits)) }
 
+// Whether a tally holds what the old routine answered, and nothing else.
+spec fn is_old_answer(totals: Tally, answer: Map<Text, Money>, value: Amount) -> Bool {
+  every earner: Earner {
+    totals.get(earner) == match earner {
+      :campaign(name) => if name.is_empty() { none } else { answer.get(name) }
+      :direct => answer.get("")
+      :unattributed => if answer.is_empty() { Money(value) } else { none }
+    }
+  }
+}
+
 // The old routine gets all of the customer's records, and picks from them by itself. It says
 // nothing of a sale that has no visit, which is shown as unattributed.
 fn ask_old_routine(journey: Journey, order: Order) -> Tally {
+  claim before Legacy.split_sale(asked, purchased_micros, value) {
+    purchased_micros == order.time.micros()
+      and value == order.value
+      and asked.size == journey.records.size
+      and every at, record in journey.records {
+        asked[at].micros == record.time.micros() and asked[at].campaign == record.campaign
+      }
+  }
+
+  claim last Legacy.split_sale returned given and is_old_answer(result, given, order.value)
+
   records = journey.records.map(record => Record {
     micros: record.time.micros(),
     campaign: record.campaign,
@@ -58,6 +81,13 @@ fn ask_old_routine(journey: Journey, order: Order) -> Tally {
 
   var totals = Tally()
   for campaign, amount in answer {
+    invariant not totals.has(:unattributed) and not totals.has(:campaign(""))
+    invariant totals.get(:direct) == if _rest.has("") { none } else { answer.get("") }
+    invariant every name: Text {
+      name.is_empty()
+        or totals.get(:campaign(name)) == if _rest.has(name) { none } else { answer.get(name) }
+    }
+
     totals[if campaign.is_empty() { :direct } else { :campaign(campaign) }] = amount
   }
 
@@ -79,6 +109,25 @@ fn is_explained(old_answer: Tally, value: Amount, logged: [Visit]) -> Bool {
     )
 }
 
+// The records that still count once this correction, and those above it, have been made.
+pub spec fn counted_after(correction: Correction, visits: Shortlist) -> [Visit] {
+  match correction {
+    :two_visits | :rounding => visits.logged
+    :duplicates => visits.distinct
+    :reloads => visits.merged
+    :windows => visits.recent
+    :repeats => visits.unspent
+    :direct => visits.earning
+  }
+}
+
+// Whether none of the records is a duplicate or a reload.
+spec fn counts_nothing_twice(records: [Visit]) -> Bool {
+  every record in records {
+    records.count_of(record) == 1 and not merging.is_reload(record, records)
+  }
+}
+
 // Returns who is credited with the order at each stage.
 pub fn stages(journey: Journey, order: Order) -> [Tally; stage_count] {
   claim if succeeds {
@@ -91,7 +140,38 @@ pub fn stages(journey: Journey, order: Order) -> [Tally; stage_count] {
     }
   }
 
+  claim if succeeds {
+    last Legacy.split_sale returned answer and is_old_answer(result[0], answer, order.value)
+  }
+
+  spec shortlist = attribution.shortlist(journey, order)
+  claim if succeeds {
+    every correction: Correction {
+      if correction == :two_visits and shortlist.logged.size != 2 {
+        result[Int(correction) + 1] == result[0]
+      } else {
+        result[Int(correction) + 1]
+          == tally(shares.split(order.value, counted_after(correction, shortlist)))
+      }
+    }
+  }
+
+  // The old routine is never blamed for double counting that didn't happen.
+  claim if succeeds and counts_nothing_twice(journey.records) {
+    every correction: Correction {
+      correction.cause != :double_counting or result[Int(correction) + 1] == result[Int(correction)]
+    }
+  }
+
   visits = attribution.shortlist(journey, order)
+  prove if counts_nothing_twice(journey.records) {
+    visits.logged == visits.distinct and visits.distinct == visits.merged
+  } by {
+    prove is_in_order(visits.logged)
+    same_members_sorted(visits.logged, visits.distinct, (a, b) => a.is_before(b))
+    same_members_sorted(visits.distinct, visits.merged, (a, b) => a.is_before(b))
+  }
+
   old_answer = ask_old_routine(journey, order)
   if not is_explained(old_answer, order.value, visits.logged) {
     fail Unexplained { order: order.id }
