@@ -38,16 +38,33 @@ pub proof fn changes_explain_everything(line: Line) {
       + line.change_from(:policy).units
 }
 
+// An earner's credit at one stage, in cents.
+pub spec fn cents_on(lines: Map<Earner, Line>, earner: Earner, stage: Int) -> Int {
+  lines.get(earner)?.amounts.get(stage)?.units else 0
+}
+
+// Everyone's credit at one stage, in cents.
+pub spec fn column_total(lines: Map<Earner, Line>, stage: Int) -> Int {
+  lines.values().sum(line => line.amounts.get(stage)?.units else 0)
+}
+
 pub type Comparison {
   pub readonly lines: Map<Earner, Line> = Map(),
   pub readonly order_count: Int = 0,
   pub readonly sales: Money = 0,
   changed_counts: [Int; stage_count - 1] = [0; stage_count - 1],
 }
+  // Once the arithmetic is mended, the corrections only move money between lines.
+  claim every stage in 2..stage_count { column_total(@lines, stage) == @sales.units }
 
 pub fn Comparison.new() -> Comparison { Comparison {} }
 
 pub fn Comparison.of(all: [Journey]) -> Comparison {
+  claim if succeeds {
+    result.sales.units == all.sum(journey => journey.orders.sum(order => order.value.units))
+      and result.order_count == all.sum(journey => journey.orders.size)
+  }
+
   var comparison = Comparison.new()
   for journey in all {
     for order in journey.orders { comparison.add(journey, order) }
@@ -57,23 +74,126 @@ pub fn Comparison.of(all: [Journey]) -> Comparison {
 }
 
 pub fn Comparison.add(edit self, journey: Journey, order: Order) {
-  stages = corrections.stages(journey, order)
-  for stage, tally in stages {
-    for earner, amount in tally {
-      @lines.get_or_insert(earner, Line {}).amounts[stage] += amount
+  claim if succeeds {
+    @sales.units == (old @sales).units + order.value.units and @order_count == old @order_count + 1
+  }
+
+  claim if succeeds {
+    last corrections.stages returned tallies and every earner: Earner {
+      every stage, tally in tallies {
+        cents_on(@lines, earner, stage)
+          == cents_on(old @lines, earner, stage) + (tally.get(earner) else 0).units
+      }
     }
   }
 
+  // An order counts as changed exactly if someone's credit differs.
+  claim if succeeds {
+    last corrections.stages returned tallies and every step, count in @changed_counts {
+      count
+        == (old @changed_counts)[step]
+          + if pays_the_same(tallies[step], tallies[step + 1]) { 0 } else { 1 }
+    }
+  }
+
+  stages = corrections.stages(journey, order)
+  for stage, tally in stages {
+    invariant every other in 0..stage_count {
+      column_total(@lines, other)
+        == column_total(old @lines, other)
+          + if other < stage { stages[other].values().sum(amount => amount.units) } else { 0 }
+    }
+
+    invariant every earner: Earner {
+      every other in 0..stage_count {
+        cents_on(@lines, earner, other)
+          == cents_on(old @lines, earner, other)
+            + if other < stage { (stages[other].get(earner) else 0).units } else { 0 }
+      }
+    }
+
+    add_tally(edit @lines, stage, tally)
+  }
+
   for step in 0..stage_count - 1 {
-    if paid(stages[step]) != paid(stages[step + 1]) { @changed_counts[step] += 1 }
+    invariant every at, count in @changed_counts {
+      count
+        == (old @changed_counts)[at]
+          + if at >= step or pays_the_same(stages[at], stages[at + 1]) { 0 } else { 1 }
+    }
+
+    if is_changed(stages[step], stages[step + 1]) { @changed_counts[step] += 1 }
   }
 
   @order_count += 1
   @sales += order.value
 }
 
+fn add_tally(edit lines: Map<Earner, Line>, stage: Size, tally: Tally) {
+  require stage < stage_count
+  claim every earner: Earner {
+    every other in 0..stage_count {
+      cents_on(lines, earner, other)
+        == cents_on(old lines, earner, other)
+          + if other == stage { (tally.get(earner) else 0).units } else { 0 }
+    }
+  }
+
+  claim every other in 0..stage_count {
+    column_total(lines, other)
+      == column_total(old lines, other)
+        + if other == stage { tally.values().sum(amount => amount.units) } else { 0 }
+  }
+
+  for earner, amount in tally {
+    invariant every anyone: Earner {
+      every other in 0..stage_count {
+        cents_on(lines, anyone, other)
+          == cents_on(old lines, anyone, other)
+            + if other == stage and not _rest.has(anyone) {
+              (tally.get(anyone) else 0).units
+            } else {
+              0
+            }
+      }
+    }
+
+    invariant every other in 0..stage_count {
+      column_total(lines, other)
+        == column_total(old lines, other)
+          + if other == stage {
+            tally.values().sum(each => each.units)
+              - _rest.entry_list().sum(entry => entry.value.units)
+          } else {
+            0
+          }
+    }
+
+    lines.get_or_insert(earner, Line {}).amounts[stage] += amount
+  }
+}
+
+spec fn pays_the_same(a: Tally, b: Tally) -> Bool {
+  every earner: Earner { (a.get(earner) else 0) == (b.get(earner) else 0) }
+}
+
+fn is_changed(earlier: Tally, later: Tally) -> Bool {
+  claim result == not pays_the_same(earlier, later)
+
+  prove if paid(earlier) == paid(later) {
+    every earner: Earner { paid(earlier).get(earner) == paid(later).get(earner) }
+  }
+
+  paid(earlier) != paid(later)
+}
+
 // Losing a share of 0.00 isn't a change.
 fn paid(take tally: Tally) -> Tally {
+  claim every earner: Earner {
+    result.get(earner)
+      == if ((old tally).get(earner) else 0) == 0 { none } else { (old tally).get(earner) }
+  }
+
   tally.retain((_, amount) => amount != 0)
   tally
 }
@@ -83,6 +203,9 @@ pub fn Comparison.orders_changed_by(self, correction: Correction) -> Int {
 }
 
 pub fn Comparison.total(self) -> Line {
+  claim every stage, amount in result.amounts { amount.units == column_total(@lines, stage) }
+  claim result.new_credit() == @sales
+
   var total = Line {}
   for _, line in @lines {
     for stage, amount in line.amounts { total.amounts[stage] += amount }
