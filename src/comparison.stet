@@ -48,26 +48,73 @@ pub spec fn column_total(lines: Map<Earner, Line>, stage: Int) -> Int {
   lines.values().sum(line => line.amounts.get(stage)?.units else 0)
 }
 
+// An order that a comparison has added up. Only proofs keep these.
+spec data Added { journey: Journey, order: Order, stages: [Tally; stage_count] }
+
 pub type Comparison {
   pub readonly lines: Map<Earner, Line> = Map(),
   pub readonly order_count: Int = 0,
   pub readonly sales: Money = 0,
   changed_counts: [Int; stage_count - 1] = [0; stage_count - 1],
+  added: ProofOnly<List<Added>> = proof_only([]),
 }
+  claim @order_count == @added.size
+  claim @sales.units == @added.sum(each => each.order.value.units)
+
+  // Each of a line's amounts is the sum of its orders' stages.
+  claim every earner: Earner {
+    every stage in 0..stage_count {
+      cents_on(@lines, earner, stage)
+        == @added.sum(each => (each.stages[stage].get(earner) else 0).units)
+    }
+  }
+
+  // From Rounding on, that's what the rules give, so a line's New is what `split` gives it.
+  claim every earner: Earner {
+    every stage in 2..stage_count {
+      cents_on(@lines, earner, stage) == @added.sum(
+        each => corrections.cents_after(Correction.all[stage - 1], earner, each.journey, each.order)
+      )
+    }
+  }
+
   // Once the arithmetic is mended, the corrections only move money between lines.
   claim every stage in 2..stage_count { column_total(@lines, stage) == @sales.units }
 
+  // An order counts as changed exactly if someone's credit differs.
+  claim every step in 0..stage_count - 1 {
+    @changed_counts[step]
+      == @added.count(each => not pays_the_same(each.stages[step], each.stages[step + 1]))
+  }
+
 pub fn Comparison.new() -> Comparison { Comparison {} }
 
+spec fn orders_in(added: [Added]) -> [(Journey, Order)] {
+  added.map(each => (each.journey, each.order))
+}
+
+spec fn orders_of(all: [Journey]) -> [(Journey, Order)] {
+  all.flat_map(journey => journey.orders.map(order => (journey, order)))
+}
+
 pub fn Comparison.of(all: [Journey]) -> Comparison {
+  // Each order is added once, with its own customer's journey.
+  claim if succeeds { orders_in(result.added) == orders_of(all) }
   claim if succeeds {
     result.sales.units == all.sum(journey => journey.orders.sum(order => order.value.units))
       and result.order_count == all.sum(journey => journey.orders.size)
   }
 
   var comparison = Comparison.new()
-  for journey in all {
-    for order in journey.orders { comparison.add(journey, order) }
+  for done, journey in all {
+    invariant orders_in(comparison.added) == orders_of(all[..done])
+
+    for at, order in journey.orders {
+      invariant orders_in(comparison.added)
+        == orders_of(all[..done]) + journey.orders[..at].map(each => (journey, each))
+
+      comparison.add(journey, order)
+    }
   }
 
   comparison
@@ -75,25 +122,8 @@ pub fn Comparison.of(all: [Journey]) -> Comparison {
 
 pub fn Comparison.add(edit self, journey: Journey, order: Order) {
   claim if succeeds {
-    @sales.units == (old @sales).units + order.value.units and @order_count == old @order_count + 1
-  }
-
-  claim if succeeds {
-    last corrections.stages returned tallies and every earner: Earner {
-      every stage, tally in tallies {
-        cents_on(@lines, earner, stage)
-          == cents_on(old @lines, earner, stage) + (tally.get(earner) else 0).units
-      }
-    }
-  }
-
-  // An order counts as changed exactly if someone's credit differs.
-  claim if succeeds {
-    last corrections.stages returned tallies and every step, count in @changed_counts {
-      count
-        == (old @changed_counts)[step]
-          + if pays_the_same(tallies[step], tallies[step + 1]) { 0 } else { 1 }
-    }
+    last corrections.stages(journey, order) returned tallies
+      and identical(@added, old @added + [Added { journey, order, stages: tallies }])
   }
 
   stages = corrections.stages(journey, order)
@@ -127,6 +157,7 @@ pub fn Comparison.add(edit self, journey: Journey, order: Order) {
 
   @order_count += 1
   @sales += order.value
+  @added = proof_only(@added + [Added { journey, order, stages }])
 }
 
 fn add_tally(edit lines: Map<Earner, Line>, stage: Size, tally: Tally) {

@@ -1,5 +1,5 @@
 // Goes from the old routine's answer for an order to the new one, a correction at a time.
-import ./attribution { Shortlist }
+import ./attribution
 import ./merging
 import ./journeys { Journey, Order, Visit, is_in_order }
 import ./legacy { Legacy, Record }
@@ -109,16 +109,30 @@ fn is_explained(old_answer: Tally, value: Amount, logged: [Visit]) -> Bool {
     )
 }
 
-// The records that still count once this correction, and those above it, have been made.
-pub spec fn counted_after(correction: Correction, visits: Shortlist) -> [Visit] {
+// An order's credits if the corrections stopped at this one, with exact arithmetic. After the last,
+// they're the ones that `split` prints.
+pub spec fn credits_after(correction: Correction, journey: Journey, order: Order) -> [Credit] {
+  visits = attribution.shortlist(journey, order)
   match correction {
-    :two_visits | :rounding => visits.logged
-    :duplicates => visits.distinct
-    :reloads => visits.merged
-    :windows => visits.recent
-    :repeats => visits.unspent
-    :direct => visits.earning
+    :two_visits | :rounding => shares.split(order.value, visits.logged)
+    :duplicates => shares.split(order.value, visits.distinct)
+    :reloads => shares.split(order.value, visits.merged)
+    :windows => shares.split(order.value, visits.recent)
+    :repeats => shares.split(order.value, visits.unspent)
+    :direct => attribution.credits(journey, order)
   }
+}
+
+// One earner's part of those credits.
+pub spec fn cents_after(
+  correction: Correction,
+  earner: Earner,
+  journey: Journey,
+  order: Order,
+) -> Int {
+  opaque
+  credits_after(correction, journey, order)
+    .sum(credit => if credit.earner() == earner { credit.amount.units } else { 0 })
 }
 
 // Whether none of the records is a duplicate or a reload.
@@ -144,14 +158,22 @@ pub fn stages(journey: Journey, order: Order) -> [Tally; stage_count] {
     last Legacy.split_sale returned answer and is_old_answer(result[0], answer, order.value)
   }
 
-  spec shortlist = attribution.shortlist(journey, order)
   claim if succeeds {
-    every correction: Correction {
-      if correction == :two_visits and shortlist.logged.size != 2 {
-        result[Int(correction) + 1] == result[0]
-      } else {
-        result[Int(correction) + 1]
-          == tally(shares.split(order.value, counted_after(correction, shortlist)))
+    result[1]
+      == if attribution.shortlist(journey, order).logged.size == 2 { result[2] } else { result[0] }
+  }
+
+  claim if succeeds {
+    every stage in 2..stage_count {
+      result[stage] == tally(credits_after(Correction.all[stage - 1], journey, order))
+    }
+  }
+
+  claim if succeeds {
+    every earner: Earner {
+      every stage in 2..stage_count {
+        (result[stage].get(earner) else 0).units
+          == cents_after(Correction.all[stage - 1], earner, journey, order)
       }
     }
   }
