@@ -39,6 +39,10 @@ data When { day: Day, minute: Minute }
 data Logged { customer: Customer, when: When, source: Source }
 data Sale { customer: Customer, when: When, cents: u16 }
 
+fn Logged.name(self) -> Text {
+  if @source == :typed { "(direct)" } else { @source.campaign }
+}
+
 fn When.minutes(self) -> Int { @day.number * day + @minute.number }
 
 fn When.cell(self) -> Text {
@@ -97,10 +101,51 @@ fn shares_of(cents: Int, rows: [Logged]) -> List<(Text, Int)> {
     paid[owed.find(owed.max() else 0) else panic("someone is owed most")] += 1
   }
 
+  List.filled_by(count, at => (rows[at].name(), paid[at]))
+}
+
+// What legacy/old_attribution.py pays. It rounds each share by itself, with halves going up, and
+// pays the middle 20% to nobody if there are two records.
+fn old_shares_of(cents: Int, rows: [Logged]) -> List<(Text, Int)> {
+  count = rows.size
+  if count == 0 { return [("(unattributed)", cents)] }
+  if count == 1 { return [(rows[0].name(), cents)] }
   List.filled_by(count, at => {
-    name: Text = if rows[at].source == :typed { "(direct)" } else { rows[at].source.campaign }
-    (name, paid[at])
+    (percent, whole) = if at == 0 or at == count - 1 { (40, 100) } else { (20, 100 * (count - 2)) }
+    (rows[at].name(), (cents * percent + whole / 2) / whole)
   })
+}
+
+// Who is paid for a sale by the old routine, and then after each of the seven corrections.
+fn stages_of(log: [Logged], sales: [Sale], sale: Sale) -> List<List<(Text, Int)>> {
+  records = counted(log, sales, sale, 0)
+  old_shares = old_shares_of(sale.cents, records)
+  new_shares = List.filled_by(6, rules => shares_of(sale.cents, counted(log, sales, sale, rules)))
+  [old_shares, if records.size == 2 { new_shares[0] } else { old_shares }] + new_shares
+}
+
+fn paid_to(name: Str, shares: [(Text, Int)]) -> Int {
+  shares.filter(share => share.0 == name).sum(share => share.1)
+}
+
+// Each line's credit at each stage, in the order that a report has them.
+fn lines_of(orders: [List<List<(Text, Int)>>]) -> List<(Text, [Int; 8])> {
+  var totals = Map<Text, [Int; 8]>(), total = [0; 8]
+  for stages in orders {
+    for stage, shares in stages {
+      for (name, cents) in shares {
+        totals.get_or_insert(name, [0; 8])[stage] += cents
+        total[stage] += cents
+      }
+    }
+  }
+
+  var lines = totals.map((name, amounts) => (name, amounts))
+  lines.sort_by(
+    ((name, amounts)) => (name == "(unattributed)", name == "(direct)", -amounts[7], name[..])
+  )
+  lines.push(("Total", total))
+  lines
 }
 
 fn cents_in(cell: Str) -> Int {
@@ -127,27 +172,42 @@ test "split agrees with the model" (log: List<Logged>, sales: List<Sale>) with s
   }
 }
 
-test "compare agrees with the model" (log: List<Logged>, sales: List<Sale>) with scenarios {
-  // Each line's credit with exact arithmetic, and then after each of the five rules.
-  var totals = Map<Text, [Int; 6]>()
-  for sale in sales {
-    for rules in 0..=5 {
-      for (name, cents) in shares_of(sale.cents, counted(log, sales, sale, rules)) {
-        totals.get_or_insert(name, [0; 6])[rules] += cents
-        totals.get_or_insert("Total", [0; 6])[rules] += cents
-      }
-    }
-  }
+// The cells of a printed table, without its headings. Two spaces or more come between columns.
+fn cells_of(printed: Str) -> List<List<Text>> {
+  printed.lines()[1..].map(line => {
+    line.split_text("  ").filter(cell => not cell.is_empty()).map(cell => "{cell.trim()}")
+  })
+}
 
-  lines = output_of("compare -", file_of(log, sales)).lines()
-  for name, total in totals {
-    [by_cause, by_correction] = lines
-        .filter(line => line.starts_with("{name} "))
-        .map(line => line.words().list()[1..].map(cell => cents_in(cell)))
-      else panic("{name} should be in both tables")
-    arithmetic = by_correction[0] + by_correction[1]
-    expect by_correction[2..] == List.filled_by(5, rule => total[rule + 1] - total[rule])
-    expect by_cause
-      == [total[0] - arithmetic, arithmetic, total[2] - total[0], total[5] - total[2], total[5]]
-  }
+fn amounts_in(printed: Str) -> List<(Text, List<Int>)> {
+  cells_of(printed).map(row => (row[0], row[1..].map(cell => cents_in(cell))))
+}
+
+fn expect_tables(by_cause: Str, by_correction: Str, lines: [(Text, [Int; 8])]) {
+  expect amounts_in(by_cause) == lines.map(((name, at)) => {
+    cells: List<Int> = [at[0], at[2] - at[0], at[4] - at[2], at[7] - at[4], at[7]]
+    (name, cells)
+  })
+
+  expect amounts_in(by_correction)
+    == lines.map(((name, at)) => (name, List.filled_by(7, step => at[step + 1] - at[step])))
+}
+
+test "compare agrees with the model" (log: List<Logged>, sales: List<Sale>) with scenarios {
+  orders = sales.map(sale => stages_of(log, sales, sale))
+  lines = lines_of(orders)
+  output = output_of("compare -", file_of(log, sales))
+  [summary, by_cause, by_correction, legend] =
+    output.split_text("\n\n").list() else panic("a report has four parts")
+  expect_tables(by_cause, by_correction, lines)
+
+  [count, _, _, worth, .., old_total] = summary.words().list() else panic("the summary is short")
+  expect count.to_int() == sales.size and cents_in(worth) == sales.sum(sale => Int(sale.cents))
+  expect cents_in(old_total) == lines[lines.size - 1].1[0]
+
+  changed = List.filled_by(7, step => orders.count(stages => {
+    lines.any(((name, _)) => paid_to(name, stages[step]) != paid_to(name, stages[step + 1]))
+  }))
+
+  expect cells_of(legend).map(row => row[2]) == changed.map(number => "{number}")
 }
