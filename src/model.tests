@@ -63,12 +63,18 @@ fn file_of(log: [Logged], sales: [Sale]) -> Text {
   file
 }
 
+fn records_of(log: [Logged], customer: Customer) -> List<Logged> {
+  log
+    .filter(row => row.customer == customer)
+    .sorted_by(row => (row.when.minutes(), Int(row.source)))
+}
+
 // The records that share a sale once this many of the rules have been brought in.
 fn counted(log: [Logged], sales: [Sale], sale: Sale, rules: Int) -> List<Logged> {
   bought = sale.when.minutes()
-  own = log.filter(row => row.customer == sale.customer)
+  own = records_of(log, sale.customer)
   var kept = List<Logged>()
-  for row in own.sorted_by(row => (row.when.minutes(), Int(row.source))) {
+  for row in own {
     came = row.when.minutes()
     is_reload =
       own.any(other => other.source == row.source and 0 < came - other.when.minutes() <= 30)
@@ -165,11 +171,20 @@ fn output_of(command: Str, file: Str) -> Text {
 }
 
 test "split agrees with the model" (log: List<Logged>, sales: List<Sale>) with scenarios {
-  rows = csv.rows(output_of("split -", file_of(log, sales)), ',')
+  rows = csv.rows(output_of("split -", file_of(log, sales)), ',')[1..]
+  var row_count = 0
   for id, sale in sales {
-    printed = rows.filter(row => row[1] == "{id}").map(row => (row[4], cents_in(row[5])))
-    expect printed == shares_of(sale.cents, counted(log, sales, sale, 5))
+    printed = rows.filter(row => row[0] == sale.customer.name and row[1] == "{id}")
+    earning = counted(log, sales, sale, 5)
+    expect printed.map(row => (row[4], cents_in(row[5]))) == shares_of(sale.cents, earning)
+    for at, visit in earning {
+      expect printed[at][2] == visit.when.cell() and printed[at][3] == visit.source.channel
+    }
+
+    row_count += printed.size
   }
+
+  expect rows.size == row_count
 }
 
 // The cells of a printed table, without its headings. Two spaces or more come between columns.
@@ -210,4 +225,45 @@ test "compare agrees with the model" (log: List<Logged>, sales: List<Sale>) with
   }))
 
   expect cells_of(legend).map(row => row[2]) == changed.map(number => "{number}")
+}
+
+// What `explain` should say of a record, which has `earlier` above it.
+fn fate_of(row: Logged, earlier: [Logged], log: [Logged], sales: [Sale], sale: Sale) -> Text {
+  reasons = [
+    "it came after the purchase",
+    "a record that was logged twice counts once",
+    "a reload is part of the visit before it",
+    "a visit expires after its channel's window",
+    "a purchase uses up the visits before it",
+    "direct arrivals give way to advertising",
+  ]
+  for rules, reason in reasons {
+    if counted(log, sales, sale, rules).count(kept => kept == row)
+        <= earlier.count(seen => seen == row) {
+      return "nothing: {reason}"
+    }
+  }
+
+  "shares the sale"
+}
+
+test "explain agrees with the model" (log: List<Logged>, others: List<Sale>, sale: Sale)
+    with scenarios {
+  sales = others + [sale]
+  output = output_of("explain - {others.size}", file_of(log, sales))
+  [_, records, by_cause, by_correction] =
+    output.split_text("\n\n").list() else panic("an explanation has four parts")
+  expect_tables(by_cause, by_correction, lines_of([stages_of(log, sales, sale)]))
+
+  own = records_of(log, sale.customer)
+  expect cells_of(records) == List.filled_by(own.size, at => {
+    row = own[at]
+    cells: List<Text> = [
+      row.when.cell(),
+      row.source.channel,
+      row.source.campaign,
+      fate_of(row, own[..at], log, sales, sale),
+    ]
+    cells.filter(cell => not cell.is_empty())
+  })
 }
