@@ -20,6 +20,13 @@ test "visits are put in order, and ties go by campaign" {
     == [("a", 40), ("b", 20), ("c", 40)]
 }
 
+test "ties within a campaign go by channel, as README.md lists them" {
+  channels: List<Channel> = [:search, :affiliate, :email, :social, :display]
+  order = Order { time: purchased, id: "this", value: 100 }
+  journey = Journey.new("ann", channels.reversed().map(channel => visit(1h, "a", channel)), [order])
+  expect credits(journey, order).filter_map(credit => credit.visit?.channel) == channels
+}
+
 test "a visit at the moment of the purchase earns, and a later one doesn't" {
   expect split([visit(0s, "a"), visit(-1us, "b")]) == [("a", 100)]
   expect split([visit(-24h * 365_000, "b")]) == [("nobody", 100)]

@@ -52,6 +52,8 @@ test "an old answer that the known faults don't explain is refused" {
     [("shoes", 40)],
     [("shoes", 50), ("newsletter", 50)],
     [("shoes", 40.02), ("newsletter", 39.98)],
+    [("shoes", 40.02), ("newsletter", 40)],
+    [("shoes", 40), ("newsletter", 39.98)],
     [("shoes", 40), ("banners", 40)],
     [("shoes", 40), ("newsletter", 40), ("banners", 20)],
     [("shoes", 40), ("newsletter", Money.units(Int.min_value()))],

@@ -23,6 +23,12 @@ test "columns are found by name, and others are ignored" {
   expect all[0].orders[0].value == 1.50
 }
 
+test "names are case-sensitive" {
+  all = parse("{header()}ann,{noon},email,Spring,,\nann,{noon},,,a,1\nAnn,{noon},,,A,1\n")
+  expect all.map(journey => journey.customer) == ["Ann", "ann"]
+  expect all[1].records.map(record => record.campaign) == ["Spring"]
+}
+
 test "every column is needed, even with no rows" {
   expect parse(header()).is_empty()
   expect parse("") fails MissingColumn { name: "customer" }

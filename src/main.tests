@@ -86,6 +86,24 @@ test "compare takes a file with no orders" with scenarios {
   })
 }
 
+test "compare is exact when the orders add up to the limit" with scenarios {
+  rows = """
+    ann,2026-03-01T09:00:00Z,search,shoes,,
+    ann,2026-03-01T10:00:00Z,email,newsletter,,
+    ann,2026-03-01T11:00:00Z,,,A,999999999999999.99
+    bob,2026-03-01T11:00:00Z,,,B,0.01
+    """
+  with_tool(() => {
+    lines = run_command("compare -", input: header + rows).stdout.lines()
+    expect lines[3..7].map(line => line.words().list().join(" ")) == [
+      "shoes 400,000,000,000,000.00 +100,000,000,000,000.00 . . 500,000,000,000,000.00",
+      "newsletter 400,000,000,000,000.00 +99,999,999,999,999.99 . . 499,999,999,999,999.99",
+      "(unattributed) 0.01 . . . 0.01",
+      "Total 800,000,000,000,000.01 +199,999,999,999,999.99 . . 1,000,000,000,000,000.00",
+    ]
+  })
+}
+
 test "compare prints nothing if it can't explain the old routine" with scenarios {
   Legacy.split_sale.answer_next(Map.of_pairs([("shoes", 100)]))
   with_tool(() => {
