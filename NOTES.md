@@ -13,6 +13,10 @@ marketing team should confirm them.
   since then, it's unattributed.
 - **Does the new split still favor the first and last visits?** Yes: 40% each, with 20% shared by
   those between. Two visits get half each.
+- **Is a microsecond fine enough?** Finer digits of a time are dropped as the file is read. So a
+  visit that's logged after a purchase, but within the same microsecond, counts as simultaneous and
+  earns, and the edge of a window is just as coarse. Refusing such times would refuse every log that
+  has nanoseconds.
 
 ## What must always hold
 1. The credits for an order add up exactly to its value, including any left unattributed, and none

@@ -42,6 +42,22 @@ test "split prints the example's credits" with scenarios {
   })
 }
 
+test "times are compared to the microsecond, and finer digits are dropped" with scenarios {
+  rows = """
+    ann,2026-03-01T09:00:00.0000011Z,,,A,1
+    ann,2026-03-01T09:00:00.0000019Z,search,tied,,
+    ann,2026-03-01T09:00:00.000002Z,search,late,,
+    """
+  expected = """
+    customer,order,visited,channel,campaign,credit
+    ann,A,2026-03-01T09:00:00.000001Z,search,tied,1.00
+    """
+  with_tool(() => {
+    expect run_command("split -", input: header + rows) == printed(expected)
+    expect run_command("compare -", input: header + rows).exit_code == 0
+  })
+}
+
 test "compare explains the example's changes" with scenarios {
   expected = """
     9 orders, worth 814.99. The old routine accounts for 795.00.
