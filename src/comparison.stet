@@ -15,6 +15,15 @@ pub fn Line.change(self, correction: Correction) -> Money {
 }
 
 pub fn Line.change_from(self, cause: Cause) -> Money {
+  // Double counting is all of the change from the logged records to the merged visits, and no more.
+  spec logged = @amounts[Int(Correction.rounding) + 1].units
+  spec merged = @amounts[Int(Correction.reloads) + 1].units
+  claim result.units == match cause {
+    :arithmetic => logged - @amounts[0].units
+    :double_counting => merged - logged
+    :policy => @amounts[stage_count - 1].units - merged
+  }
+
   var total: Money = 0
   for correction in Correction.all {
     if correction.cause == cause { total += @change(correction) }

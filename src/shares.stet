@@ -75,6 +75,13 @@ pub fn Earner.label(self) -> Text {
 }
 
 pub fn Credit.earner(self) -> Earner {
+  // No campaign is paid for a direct arrival, or for another campaign's visit.
+  claim match result {
+    :campaign(name) => @visit is some(seen) and seen.channel != :direct and seen.campaign == name
+    :direct => @visit is some(seen) and seen.channel == :direct
+    :unattributed => @visit is none
+  }
+
   visit = @visit else return :unattributed
   if visit.channel == :direct { :direct } else { :campaign(visit.campaign) }
 }
