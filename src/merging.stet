@@ -46,6 +46,8 @@ pub fn without_reloads(records: [Visit]) -> List<Visit> {
 
     source = (record.channel, record.campaign)
     is_continued = last_seen.get(source) is some(time) and record.time <= time + reload_gap
+
+    // Only the source's latest record has to be looked at.
     prove is_continued == is_reload(record, records)
     if not is_continued { visits.push(record) }
     last_seen[source] = record.time

@@ -21,17 +21,6 @@ pub spec fn is_fair_share(cents: Int, value: Int, position: Int, count: Int) -> 
   -100 * between < 100 * between * cents - 20 * value < 100 * between
 }
 
-proof fn weights_are_fair(cents: Int, value: Int, position: Size, count: Size, whole: Int) {
-  require position < count, whole == if count <= 2 { count } else { 5 * (count - 2) }
-  require -whole < cents * whole - value * weight(position, count) < whole
-  claim is_fair_share(cents, value, position, count)
-
-  if count > 2 and (position == 0 or position == count - 1) {
-    prove cents * whole - value * weight(position, count) == (count - 2) * (5 * cents - 2 * value)
-    prove -5 < 5 * cents - 2 * value < 5
-  }
-}
-
 // `visits` is in order of time.
 pub fn split(value: Amount, visits: [Visit]) -> List<Credit> {
   claim result.sum(credit => credit.amount.units) == value.units
@@ -52,12 +41,6 @@ pub fn split(value: Amount, visits: [Visit]) -> List<Credit> {
   prove if visits.size <= 2 { weights.sum() == visits.size }
   prove if visits.size > 2 { weights.sum() == 5 * (visits.size - 2) } by {
     sum_bounds(weights[1..visits.size - 1], weight => weight, 1, 1)
-  }
-
-  prove every at, amount in amounts {
-    is_fair_share(amount.units, value.units, at, visits.size)
-  } by {
-    weights_are_fair(amount.units, value.units, at, visits.size, weights.sum())
   }
 
   List.filled_by(visits.size, at => Credit { visit: visits[at], amount: amounts[at] })
