@@ -60,15 +60,6 @@ spec fn is_old_answer(totals: Tally, answer: Map<Text, Money>, value: Amount) ->
 // The old routine gets all of the customer's records, and picks from them by itself. It says
 // nothing of a sale that has no visit, which is shown as unattributed.
 fn ask_old_routine(journey: Journey, order: Order) -> Tally {
-  claim before Legacy.split_sale(asked, purchased_micros, value) {
-    purchased_micros == order.time.micros()
-      and value == order.value
-      and asked.size == journey.records.size
-      and every at, record in journey.records {
-        asked[at].micros == record.time.micros() and asked[at].campaign == record.campaign
-      }
-  }
-
   claim last Legacy.split_sale returned given and is_old_answer(result, given, order.value)
 
   records = journey.records.map(record => Record {
@@ -152,6 +143,15 @@ pub fn stages(journey: Journey, order: Order) -> [Tally; stage_count] {
     every stage in 2..stage_count {
       result[stage].values().sum(amount => amount.units) == order.value.units
     }
+  }
+
+  claim before Legacy.split_sale(asked, purchased_micros, value) {
+    purchased_micros == order.time.micros()
+      and value == order.value
+      and asked.size == journey.records.size
+      and every at, record in journey.records {
+        asked[at].micros == record.time.micros() and asked[at].campaign == record.campaign
+      }
   }
 
   claim if succeeds {
