@@ -26,6 +26,10 @@ marketing team should confirm them.
 4. Duplicating a visit record never changes the new result.
 5. A sale isn't left unattributed while a visit qualifies for it.
 6. Each campaign's old credit, plus the changes listed for it, is exactly its new credit.
+7. Each visit that earns has exactly one credit for an order.
+8. The commands agree: a campaign's New is what `split` gives it, and `explain` says that a visit
+   shares a sale exactly if `split` credits it.
+9. Only duplicates and reloads are reported as double counting.
 
 ## Other rules
 - A visit at the very moment of a purchase counts for it, and not for the next. A visit that's
@@ -34,6 +38,8 @@ marketing team should confirm them.
 - A purchase doesn't end a visit, so a reload after it is still a reload.
 - Visits at the same moment go in order of campaign, and then of channel as README.md lists them.
 - Spare cents go to the shares that rounding cut most, and then to the earliest.
+- A correction counts an order as changed only if some line's amount differs, so losing a share of
+  0.00 isn't a change.
 - A campaign that runs on several channels has one line.
 - The old routine says nothing of a sale with no visit. The comparison shows it as unattributed, and
   not as lost.

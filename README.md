@@ -59,24 +59,44 @@ be read, 3 if output was lost, and 4 if no correction explains one of the old ro
    get half each, and one gets it all. With none, the sale is unattributed.
 
 ## What's proved
-For any customer's journey, under the new rules:
-- An order's credits add up exactly to its value, including any left unattributed. None is negative.
+The proofs start from the journeys that were read, and stop at the numbers that are handed over to
+be printed. They cover runs that finish, and not one that overflows or runs out of memory. The limit
+on a file's sales is there to prevent an overflow, and that's tested.
+
+For any order, under the new rules:
+- Its credits add up exactly to its value, including any left unattributed. None is negative.
 - Nothing goes to a visit after the purchase or outside its channel's window, to a reload, or to a
   visit that an earlier purchase used up.
-- Duplicating or reordering visit records never changes an order's credits.
 - A sale is unattributed only if no visit qualifies, and goes to direct arrivals only if no
   advertising visit does.
-- For each order, the comparison's last step gives each campaign the total of those same credits,
-  and every step from Rounding on adds up to the order's value.
+- Every visit that's left has exactly one credit, in order of time. Each is less than a cent from
+  its exact share under rule 6, and belongs to that visit's own campaign, or to (direct).
+- Duplicating or reordering visit records never changes its credits.
+- `explain` finds that a visit shares the sale exactly if it has a credit, and marks just one of its
+  records so. Every other record gets the first rule that objects to it.
+
+For any comparison that's produced:
+- Each order is added once, and each of a line's amounts is the sum of what its orders give it.
+- Old is what the Python answered when it was given the order and all of the customer's records. If
+  it credits nobody, the sale is unattributed.
+- Two visits changes only the orders that have exactly two records up to the purchase. After
+  Rounding, an order is split among all of those records, and each later correction takes away just
+  the ones that its own rule names.
+- A line's New is what `split` gives it. The Total is the sum of the lines, and from Rounding on it
+  equals the sales.
 - A line's old credit plus its changes is its new credit, whether by correction or by cause.
+- Double counting is just the change from Duplicates and Reloads. A customer with no duplicate or
+  reload adds nothing to it.
+- An order counts as changed by a correction exactly if that changes what some line gets from it.
 
 **Checked on every order that's compared:** the Python's answer is what its known faults would give,
-within a cent for each record. Nothing is proved about the Python.
+within a cent for each record. Nothing is proved about the Python. That the check accepts its real
+answers, and refuses others, is only tested.
 
-**Only tested:** the lengths of the windows and of the reload gap, the order of visits, the 40/20/40
-shares, which campaign's line a visit belongs on, which correction gets each change, adding up over
-orders, reading the file, making up journeys, and all that's printed. `split` and `compare` are
-checked against a separate slow model.
+**Only tested:** the lengths of the windows and of the reload gap, the order of visits at the same
+moment, who gets a spare cent, reading the file, finding the order to explain, making up journeys,
+and all that's printed. `split`, `compare` and `explain` are checked against a separate slow model,
+which has its own version of the old routine.
 
 The file is held in memory. Half a million customers (3.6 million rows) took 750 MB, with 3 seconds
 to split and 12 to compare. Each order goes through all of its customer's records, so one customer
