@@ -42,19 +42,28 @@ test "split prints the example's credits" with scenarios {
   })
 }
 
-test "times are compared to the microsecond, and finer digits are dropped" with scenarios {
+test "a visit that's a nanosecond after the purchase earns nothing" with scenarios {
   rows = """
-    ann,2026-03-01T09:00:00.0000011Z,,,A,1
-    ann,2026-03-01T09:00:00.0000019Z,search,tied,,
-    ann,2026-03-01T09:00:00.000002Z,search,late,,
+    ann,2026-03-01T09:00:00.000001100Z,,,A,1
+    ann,2026-03-01T09:00:00.000001100Z,search,tied,,
+    ann,2026-03-01T09:00:00.000001101Z,search,late,,
     """
   expected = """
     customer,order,visited,channel,campaign,credit
-    ann,A,2026-03-01T09:00:00.000001Z,search,tied,1.00
+    ann,A,2026-03-01T09:00:00.0000011Z,search,tied,1.00
     """
   with_tool(() => {
     expect run_command("split -", input: header + rows) == printed(expected)
-    expect run_command("compare -", input: header + rows).exit_code == 0
+    expect run_command("compare -", input: header + rows).stdout
+      .starts_with("1 order, worth 1.00. The old routine accounts for 1.00.")
+  })
+}
+
+test "a purchase in a leap second is refused, and not moved past a later visit" with scenarios {
+  rows = "ann,2016-12-31T23:59:60.9Z,,,A,1\nann,2017-01-01T00:00:00.1Z,search,late,,\n"
+  with_tool(() => {
+    expect run_command("split -", input: header + rows)
+      == refused(1, "line 2: the time can't be finer than a nanosecond, or in a leap second")
   })
 }
 
