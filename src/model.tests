@@ -4,7 +4,9 @@ import csv
 import server/scenarios { run_command }
 import ./main
 
-const day = 24 * 60
+// Times are counted in nanoseconds.
+const minute = 60_000_000_000
+const day = 24 * 60 * minute
 
 // There are few customers, sources and times, so that ties and the edges of each rule come up
 // often.
@@ -35,7 +37,9 @@ table Minute | number: Int {
   thirty_one | 31
 }
 
-data When { day: Day, minute: Minute }
+type Nanosecond = Int where 0 <= it <= 1
+
+data When { day: Day, minute: Minute, nanosecond: Nanosecond }
 data Logged { customer: Customer, when: When, source: Source }
 data Sale { customer: Customer, when: When, cents: u16 }
 
@@ -43,10 +47,11 @@ fn Logged.name(self) -> Text {
   if @source == :typed { "(direct)" } else { @source.campaign }
 }
 
-fn When.minutes(self) -> Int { @day.number * day + @minute.number }
+fn When.nanos(self) -> Int { @day.number * day + @minute.number * minute + @nanosecond }
 
 fn When.cell(self) -> Text {
-  "2026-03-{(@day.number + 1).zero_pad(2)}T00:{@minute.number.zero_pad(2)}:00Z"
+  fraction = if @nanosecond == 0 { "" } else { ".{@nanosecond.zero_pad(9)}" }
+  "2026-03-{(@day.number + 1).zero_pad(2)}T00:{@minute.number.zero_pad(2)}:00{fraction}Z"
 }
 
 fn file_of(log: [Logged], sales: [Sale]) -> Text {
@@ -64,22 +69,20 @@ fn file_of(log: [Logged], sales: [Sale]) -> Text {
 }
 
 fn records_of(log: [Logged], customer: Customer) -> List<Logged> {
-  log
-    .filter(row => row.customer == customer)
-    .sorted_by(row => (row.when.minutes(), Int(row.source)))
+  log.filter(row => row.customer == customer).sorted_by(row => (row.when.nanos(), Int(row.source)))
 }
 
 // The records that share a sale once this many of the rules have been brought in.
 fn counted(log: [Logged], sales: [Sale], sale: Sale, rules: Int) -> List<Logged> {
-  bought = sale.when.minutes()
+  bought = sale.when.nanos()
   own = records_of(log, sale.customer)
   var kept = List<Logged>()
   for row in own {
-    came = row.when.minutes()
+    came = row.when.nanos()
     is_reload =
-      own.any(other => other.source == row.source and 0 < came - other.when.minutes() <= 30)
+      own.any(other => other.source == row.source and 0 < came - other.when.nanos() <= 30 * minute)
     is_spent =
-      sales.any(other => other.customer == sale.customer and came <= other.when.minutes() < bought)
+      sales.any(other => other.customer == sale.customer and came <= other.when.nanos() < bought)
     objections = [kept.has(row), is_reload, bought - came > row.source.window, is_spent]
     if came <= bought and not objections.first_items(rules).has(true) { kept.push(row) }
   }
