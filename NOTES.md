@@ -13,10 +13,6 @@ marketing team should confirm them.
   since then, it's unattributed.
 - **Does the new split still favor the first and last visits?** Yes: 40% each, with 20% shared by
   those between. Two visits get half each.
-- **Is a microsecond fine enough?** Finer digits of a time are dropped as the file is read. So a
-  visit that's logged after a purchase, but within the same microsecond, counts as simultaneous and
-  earns, and the edge of a window is just as coarse. Refusing such times would refuse every log that
-  has nanoseconds.
 
 ## What must always hold
 1. The credits for an order add up exactly to its value, including any left unattributed, and none
@@ -44,7 +40,8 @@ marketing team should confirm them.
 - The old routine says nothing of a sale with no visit. The comparison shows it as unattributed, and
   not as lost.
 - One bad row refuses the whole file. That includes a repeated order, a refund (a negative value), a
-  fraction of a cent, an unknown channel, and a campaign called (direct) or (unattributed).
+  fraction of a cent, an unknown channel, a campaign called (direct) or (unattributed), and a time
+  that's finer than a nanosecond or in a leap second.
 - A file's orders may add up to at most 1,000,000,000,000,000.00, so that every total is exact.
 - Spaces around a cell, blank rows and other columns are ignored. Names are case-sensitive, apart
   from the columns'.

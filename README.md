@@ -42,7 +42,7 @@ also too old, the earlier one gets the change.
 The file is a CSV with the columns `customer`, `time`, `channel`, `campaign`, `order` and `value`,
 as in [examples/journeys.csv](examples/journeys.csv). A visit's row has a channel and a campaign
 (none for `direct`), and an order's row has an order and a value. Times are RFC 3339, and are
-read to the microsecond.
+compared to the nanosecond.
 
 The exit code is 1 for a bad file or an unknown order, 2 for a wrong argument or a file that can't
 be read, 3 if output was lost, and 4 if no correction explains one of the old routine's answers.

@@ -1,5 +1,6 @@
 // The new rules for which visits share a sale.
-import ./journeys { Journey, Order, Visit, is_in_order }
+import time { Timestamp }
+import ./journeys { Journey, Order, Visit, is_in_order, is_within }
 import ./merging
 import ./shares { Credit }
 
@@ -15,7 +16,7 @@ pub data Shortlist {
 }
 
 // Orders that are placed at the same moment don't count as earlier than each other.
-fn previous_purchase(orders: [Order], purchased: Moment) -> Moment? {
+fn previous_purchase(orders: [Order], purchased: Timestamp) -> Timestamp? {
   proved require orders.is_sorted()
   claim if result is some(time) { time < purchased and orders.any(order => order.time == time) }
   claim every order in orders {
@@ -69,7 +70,7 @@ pub fn shortlist(journey: Journey, order: Order) -> Shortlist {
   logged = journey.records.filter(record => record.time <= order.time)
   distinct = merging.without_duplicates(logged)
   merged = merging.without_reloads(distinct)
-  recent = merged.filter(visit => order.time - visit.time <= visit.channel.window)
+  recent = merged.filter(visit => is_within(visit.channel.window, visit.time, order.time))
   unspent = recent.filter(visit => previous is not some(time) or visit.time > time)
   earning = preferring_advertising(unspent)
   Shortlist { logged, distinct, merged, recent, unspent, earning }
@@ -85,7 +86,7 @@ pub spec fn starts_visit(visit: Visit, journey: Journey, order: Order) -> Bool {
 }
 
 pub spec fn is_recent(visit: Visit, journey: Journey, order: Order) -> Bool {
-  starts_visit(visit, journey, order) and order.time - visit.time <= visit.channel.window
+  starts_visit(visit, journey, order) and is_within(visit.channel.window, visit.time, order.time)
 }
 
 pub spec fn qualifies(visit: Visit, journey: Journey, order: Order) -> Bool {

@@ -4,13 +4,18 @@ import ./money { Amount, Money }
 const purchased = Moment.epoch()
 
 fn visit(before: Duration, campaign: Str, channel: Channel = :search) -> Visit {
-  Visit { time: purchased - before, campaign, channel }
+  Visit { time: Timestamp.of(purchased - before), campaign, channel }
 }
 
 // Splits an order of 100.00, which came this long after each of the customer's other orders.
 fn split(take records: List<Visit>, since_others: [Duration] = []) -> List<(Text, Money)> {
-  order = Order { time: purchased, id: "this", value: 100 }
-  others = since_others.map(since => Order { time: purchased - since, id: "other", value: 1 })
+  order = Order { time: Timestamp.of(purchased), id: "this", value: 100 }
+  others = since_others.map(since => Order {
+    time: Timestamp.of(purchased - since),
+    id: "other",
+    value: 1,
+  })
+
   credits(Journey.new("ann", records, others + [order]), order)
     .map(credit => (credit.visit?.campaign else "nobody", credit.amount))
 }
@@ -22,7 +27,7 @@ test "visits are put in order, and ties go by campaign" {
 
 test "ties within a campaign go by channel, as README.md lists them" {
   channels: List<Channel> = [:search, :affiliate, :email, :social, :display]
-  order = Order { time: purchased, id: "this", value: 100 }
+  order = Order { time: Timestamp.of(purchased), id: "this", value: 100 }
   journey = Journey.new("ann", channels.reversed().map(channel => visit(1h, "a", channel)), [order])
   expect credits(journey, order).filter_map(credit => credit.visit?.channel) == channels
 }

@@ -1,3 +1,4 @@
+import time { Timestamp }
 import ./invent
 import ./journeys { Visit }
 
@@ -12,8 +13,8 @@ test "made-up journeys meet every correction, and only the arithmetic changes th
 }
 
 test "an order of 0.00 is counted, but never as changed" {
-  order = Order { time: Moment.epoch(), id: "free", value: 0 }
-  stale = Visit { time: order.time - 48h, campaign: "banners", channel: :display }
+  order = Order { time: Timestamp.of(Moment.epoch()), id: "free", value: 0 }
+  stale = Visit { time: Timestamp.of(Moment.epoch() - 48h), campaign: "banners", channel: :display }
   comparison = Comparison.of([Journey.new("ann", [stale], [order])])
   expect comparison.order_count == 1 and comparison.orders_changed_by(:windows) == 0
 }

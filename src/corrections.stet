@@ -63,11 +63,11 @@ fn ask_old_routine(journey: Journey, order: Order) -> Tally {
   claim last Legacy.split_sale returned given and is_old_answer(result, given, order.value)
 
   records = journey.records.map(record => Record {
-    micros: record.time.micros(),
+    time: record.time.to_parts(),
     campaign: record.campaign,
   })
 
-  answer = Legacy.split_sale(records, order.time.micros(), order.value)
+  answer = Legacy.split_sale(records, order.time.to_parts(), order.value)
   if answer.is_empty() { return split(order.value, []) }
 
   var totals = Tally()
@@ -145,12 +145,12 @@ pub fn stages(journey: Journey, order: Order) -> [Tally; stage_count] {
     }
   }
 
-  claim before Legacy.split_sale(asked, purchased_micros, value) {
-    purchased_micros == order.time.micros()
+  claim before Legacy.split_sale(asked, purchased, value) {
+    purchased == order.time.to_parts()
       and value == order.value
       and asked.size == journey.records.size
       and every at, record in journey.records {
-        asked[at].micros == record.time.micros() and asked[at].campaign == record.campaign
+        asked[at].time == record.time.to_parts() and asked[at].campaign == record.campaign
       }
   }
 

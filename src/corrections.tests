@@ -1,3 +1,4 @@
+import time { Timestamp }
 import ./journey_file
 
 const example: [u8] = embed "../examples/journeys.csv"
@@ -40,7 +41,7 @@ test "each of the example's orders is changed by the corrections that it was wri
 }
 
 test "a sale with no visit is unattributed at every stage" {
-  order = Order { time: Moment.epoch(), id: "A", value: 5 }
+  order = Order { time: Timestamp.from_nanos(0), id: "A", value: 5 }
   for stage in stages(Journey.new("ann", [], [order]), order) {
     expect stage.size == 1 and stage[:unattributed] == 5
   }
@@ -63,7 +64,7 @@ test "an old answer that the known faults don't explain is refused" {
 }
 
 test "the real old routine is explained for any value" (value: Amount, count: u8) {
-  order = Order { time: Moment.epoch(), id: "A", value }
+  order = Order { time: Timestamp.from_nanos(0), id: "A", value }
   records =
     List.filled_by(count, at => Visit { time: order.time, campaign: "{at}", channel: :email })
   _ = stages(Journey.new("ann", records, [order]), order)

@@ -1,6 +1,5 @@
 // The new credits as CSV, with a row for each visit that shares an order.
 import csv
-import time
 import ./attribution
 import ./journeys { Journey }
 
@@ -11,7 +10,7 @@ pub fn write<E>(all: [Journey], add: fn([u8]) fails E) {
   for journey in all {
     for order in journey.orders {
       for credit in attribution.credits(journey, order) {
-        visited = credit.visit.map(visit => "{time.Timestamp.of(visit.time)}") else ""
+        visited = credit.visit.map(visit => "{visit.time}") else ""
         channel = credit.visit?.channel.name else ""
         campaign = credit.earner().label()
         sheet.write_row([journey.customer, order.id, visited, channel, campaign, "{credit.amount}"])

@@ -1,5 +1,6 @@
 // Makes up journeys, with the habits that make the old and new rules disagree.
 import random { Rng }
+import time { Timestamp }
 import ./journeys { Channel, Journey, Order, Visit }
 import ./money { Money }
 
@@ -25,13 +26,13 @@ fn minutes(edit rng: Rng, low: Int, high: Int) -> Duration {
 fn log_visit(edit rng: Rng, edit records: List<Visit>, start: Moment, is_late: Bool) -> Moment {
   weights = Source.all.map(source => if is_late { source.late } else { source.early })
   source = Source.all[rng.weighted(weights) else panic("the weights are positive")]
-  var time = start
+  var now = start
   loop {
-    record = Visit { time, campaign: source.campaign, channel: source.channel }
+    record = Visit { time: Timestamp.of(now), campaign: source.campaign, channel: source.channel }
     records.push(record)
     if rng.chance(0.05) { records.push(record) }
-    if not rng.chance(source.reloading) { return time }
-    time += minutes(edit rng, 1, 10)
+    if not rng.chance(source.reloading) { return now }
+    now += minutes(edit rng, 1, 10)
   }
 }
 
@@ -51,7 +52,7 @@ pub fn journey(seed: Int, number: Int) -> Journey {
     if rng.chance(0.15) { break }  // They looked, and didn't buy.
     now += minutes(edit rng, 2, 90)
     value = Money.units(rng.between(1_500, 25_000))
-    orders.push(Order { time: now, id: "{customer}-{orders.size + 1}", value })
+    orders.push(Order { time: Timestamp.of(now), id: "{customer}-{orders.size + 1}", value })
     if not rng.chance(0.35) { break }
     now += 24h * rng.between(1, 20)
   }

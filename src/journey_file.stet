@@ -1,6 +1,6 @@
 // The CSV file of journeys, which has a row for each visit record and each order, in any order.
 import csv
-import time
+import time { Timestamp }
 import ./journeys { Channel, Journey, Order, Visit }
 import ./money { Amount, Money }
 import ./shares { Earner }
@@ -13,6 +13,7 @@ Row is csv.Csv
 pub table Problem     | message: Str {
   no_customer         | "the customer is missing"
   bad_time            | "the time should look like 2026-03-01T09:30:00Z, or end in an offset"
+  inexact_time        | "the time can't be finer than a nanosecond, or in a leap second"
   not_one_kind        | "a row needs either a channel, or an order and a value, but not both"
   no_campaign         | "the campaign is missing"
   direct_has_campaign | "a direct arrival can't have a campaign"
@@ -33,25 +34,33 @@ MissingColumn is Shown {
   fn text(self) -> Text { "the header has no column named {@name}" }
 }
 
+const decimal_digits = ascii_set("0123456789")
+
 type Event = visit(Visit) | order(Order)
 
 fn Row.event(self) -> Event {
   if @customer.is_empty() { fail Problem.no_customer }
-  moment = time.parse(@time) else fail Problem.bad_time
+  time = read_time(@time)
   if @channel is some(channel) {
     if not @order.is_empty() or not @value.is_empty() { fail Problem.not_one_kind }
     check_campaign(@campaign, channel)
-    return :visit(Visit { time: moment, campaign: @campaign, channel })
+    return :visit(Visit { time, campaign: @campaign, channel })
   }
 
   if @order.is_empty() or not @campaign.is_empty() { fail Problem.not_one_kind }
   value = Money.read(@value) else fail Problem.bad_value
   if value < 0 { fail Problem.bad_value }
-  :order(Order {
-    time: moment,
-    id: @order,
-    value: Amount.of(value) else fail Problem.too_much_money,
-  })
+  :order(Order { time, id: @order, value: Amount.of(value) else fail Problem.too_much_money })
+}
+
+// `Timestamp.parse` drops digits after the ninth, and moves a leap second to the next one. Either
+// could put a later visit before a purchase.
+fn read_time(cell: Str) -> Timestamp {
+  time = Timestamp.parse(cell) catch _ { fail Problem.bad_time }
+  fraction = cell.cut('.').1 else ""
+  digits = fraction[..fraction.skip(0, decimal_digits)].trim_end_chars("0")
+  if digits.size > 9 or cell[16..].starts_with(":60") { fail Problem.inexact_time }
+  time
 }
 
 fn check_campaign(campaign: Str, channel: Channel) {
@@ -108,7 +117,7 @@ pub fn header() -> Text { csv.column_names<Row>().join(",") + "\n" }
 
 // Returns one customer's rows in order of time, for `parse` to read.
 pub fn rows(journey: Journey) -> Text {
-  var timed = List<(Moment, List<Text>)>()
+  var timed = List<(Timestamp, List<Text>)>()
   for record in journey.records {
     timed.push((record.time, [record.channel.name, record.campaign, "", ""]))
   }
@@ -120,8 +129,8 @@ pub fn rows(journey: Journey) -> Text {
   timed.sort_by(row => row.0)
 
   var sheet = csv.Writer.for_programs(',', line_ending: :lf)
-  for (moment, cells) in timed {
-    start: List<Text> = [journey.customer, "{time.Timestamp.of(moment)}"]
+  for (time, cells) in timed {
+    start: List<Text> = [journey.customer, "{time}"]
     sheet.write_row(start + cells)
   }
 

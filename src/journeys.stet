@@ -1,4 +1,5 @@
 // What customers did: their visits to the shop, and their orders.
+import time { Timestamp }
 import ./money { Amount }
 
 const day = 24h
@@ -13,8 +14,22 @@ pub table Channel | window: Duration {
   direct          | day
 }
 
+// Whether `later` is at most `limit` after `earlier`, to the nanosecond.
+pub fn is_within(limit: Duration, earlier: Timestamp, later: Timestamp) -> Bool {
+  // Moments give the same answer, wherever their microseconds are fine enough to tell.
+  spec age = later.moment() - earlier.moment()
+  claim age == limit or result == (age < limit)
+
+  nanos(later) - nanos(earlier) <= i128(limit.micros()) * 1000
+}
+
+fn nanos(time: Timestamp) -> i128 {
+  (seconds, fraction) = time.to_parts()
+  i128(seconds) * 1_000_000_000 + fraction
+}
+
 // A direct arrival's campaign is empty.
-pub data Visit { time: Moment, campaign: Text, channel: Channel }
+pub data Visit { time: Timestamp, campaign: Text, channel: Channel }
 
 // Ties in time go by campaign, as they do in the old routine, so the order of the rows in a file
 // never decides who came first.
@@ -29,7 +44,7 @@ pub spec fn is_in_order(visits: [Visit]) -> Bool {
   visits.strictly_sorted((a, b) => a.is_before(b))
 }
 
-pub data Order { time: Moment, id: Text, value: Amount }
+pub data Order { time: Timestamp, id: Text, value: Amount }
 
 Order is Ordered
 

@@ -2,6 +2,6 @@
 from old_attribution import attribute
 
 
-def split_sale(records, purchased_micros, value):
-    visits = [(record.micros, record.campaign) for record in records]
-    return attribute(visits, purchased_micros, value)
+def split_sale(records, purchased, value):
+    visits = [(record.time, record.campaign) for record in records]
+    return attribute(visits, purchased, value)

@@ -2,9 +2,9 @@
 import ./money { Money }
 
 // The old routine knows nothing of channels, and a direct arrival's campaign is empty. Times cross
-// as microseconds since 1970, because Python's datetime can't hold every Moment.
-pub data Record { micros: Int, campaign: Text }
+// as seconds since 1970 and nanoseconds, because Python's datetime stops at microseconds.
+pub data Record { time: (Int, Int), campaign: Text }
 
 pub port Legacy {
-  split_sale(records: [Record], purchased_micros: Int, value: Money) readonly -> Map<Text, Money>
+  split_sale(records: [Record], purchased: (Int, Int), value: Money) readonly -> Map<Text, Money>
 }

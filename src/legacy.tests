@@ -2,8 +2,10 @@
 
 // Splits a sale that came after a visit from each of these campaigns.
 fn split(campaigns: [Str], value: Money) -> List<(Text, Money)> {
-  records = List.filled_by(campaigns.size, at => Record { micros: at, campaign: campaigns[at] })
-  Legacy.split_sale(records, campaigns.size, value).map((name, amount) => (name, amount)).sorted()
+  records = List.filled_by(campaigns.size, at => Record { time: (at, 0), campaign: campaigns[at] })
+  Legacy.split_sale(records, (campaigns.size, 0), value)
+    .map((name, amount) => (name, amount))
+    .sorted()
 }
 
 test "the first and last visits are favored" {
@@ -23,5 +25,5 @@ test "rounding loses and invents cents" {
 }
 
 test "nobody is credited without a visit before the purchase" {
-  expect Legacy.split_sale([Record { micros: 2, campaign: "late" }], 1, 100).is_empty()
+  expect Legacy.split_sale([Record { time: (1, 1), campaign: "late" }], (1, 0), 100).is_empty()
 }

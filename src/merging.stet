@@ -1,5 +1,6 @@
 // Turns logged records into visits, by leaving out what the old routine counted twice.
-import ./journeys { Channel, Visit, is_in_order }
+import time { Timestamp }
+import ./journeys { Channel, Visit, is_in_order, is_within }
 
 pub const reload_gap = 30m
 
@@ -17,7 +18,8 @@ pub spec fn is_reload(record: Visit, records: [Visit]) -> Bool {
   any earlier in records {
     earlier.channel == record.channel
       and earlier.campaign == record.campaign
-      and earlier.time < record.time <= earlier.time + reload_gap
+      and earlier.time < record.time
+      and is_within(reload_gap, earlier.time, record.time)
   }
 }
 
@@ -30,7 +32,7 @@ pub fn without_reloads(records: [Visit]) -> List<Visit> {
     result.has(visit) == (records.has(visit) and not is_reload(visit, records))
   }
 
-  var last_seen = Map<(Channel, Text), Moment>(), visits = List<Visit>()
+  var last_seen = Map<(Channel, Text), Timestamp>(), visits = List<Visit>()
   for at, record in records {
     invariant every visit: Visit {
       visits.has(visit) == (records[..at].has(visit) and not is_reload(visit, records))
@@ -45,7 +47,7 @@ pub fn without_reloads(records: [Visit]) -> List<Visit> {
     }
 
     source = (record.channel, record.campaign)
-    is_continued = last_seen.get(source) is some(time) and record.time <= time + reload_gap
+    is_continued = last_seen.get(source) is some(time) and is_within(reload_gap, time, record.time)
 
     // Only the source's latest record has to be looked at.
     prove is_continued == is_reload(record, records)

@@ -1,5 +1,5 @@
 fn visit(after: Duration, campaign: Str = "spring", channel: Channel = :email) -> Visit {
-  Visit { time: Moment.epoch() + after, campaign, channel }
+  Visit { time: Timestamp.of(Moment.epoch() + after), campaign, channel }
 }
 
 test "only identical records are duplicates" {

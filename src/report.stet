@@ -1,6 +1,5 @@
 // Lays out a comparison for people to read.
 import printf
-import time
 import unicode { Align }
 import ./comparison { Comparison, Line }
 import ./corrections { Cause, Correction, Fate }
@@ -20,9 +19,9 @@ pub fn campaigns(comparison: Comparison) -> Text {
 pub fn one_order(journey: Journey, order: Order) -> Text {
   var comparison = Comparison.new()
   comparison.add(journey, order)
-  placed = time.Timestamp.of(order.time)
+  worth = amount(order.value)
   summary = printf.replace_control_chars(
-    "Order {order.id}, worth {amount(order.value)}, was placed by {journey.customer} at {placed}."
+    "Order {order.id}, worth {worth}, was placed by {journey.customer} at {order.time}."
   )
   [summary + "\n", records(journey, order), by_cause(comparison), by_correction(comparison)].join(
     "\n"
@@ -33,12 +32,7 @@ fn records(journey: Journey, order: Order) -> Text {
   var rows: List<List<Text>> = [["Visited", "Channel", "Campaign", "Under the new rules"]]
   for at, fate in corrections.fates(journey, order) {
     record = journey.records[at]
-    rows.push([
-      "{time.Timestamp.of(record.time)}",
-      record.channel.name,
-      record.campaign,
-      describe(fate),
-    ])
+    rows.push(["{record.time}", record.channel.name, record.campaign, describe(fate)])
   }
 
   unicode.format_table(rows, [])

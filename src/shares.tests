@@ -1,7 +1,9 @@
+import time { Timestamp }
+
 import ./money
 
 fn amounts(value: Amount, count: Size) -> List<Money> {
-  visit = Visit { time: Moment.epoch(), campaign: "spring", channel: :email }
+  visit = Visit { time: Timestamp.from_nanos(0), campaign: "spring", channel: :email }
   split(value, List.filled(count, visit)).map(credit => credit.amount)
 }
 
