@@ -23,6 +23,24 @@ test "columns are found by name, and others are ignored" {
   expect all[0].orders[0].value == 1.50
 }
 
+test "a no-break space after a name doesn't make another customer, campaign or order" {
+  all = parse("{header()}ann,{noon},email,spring\u{a0},,\nann\u{a0},{noon},,,A,1\n")
+  expect all.size == 1 and all[0].records[0].campaign == "spring"
+  expect parse("{header()}ann,{noon},,,A,1\nann,{noon},,,A\u{a0},1\n") fails BadRow {
+    line: 3,
+    problem: :repeated_order,
+  }
+}
+
+test "a blank row, spaces around quotes or two other columns of one name spoil nothing" {
+  files: List<Text> = [
+    "{header()}  \n,,\nann,{noon},,,A,1\n",
+    "{header()}ann, {noon}, , , \"A\" , 1\n",
+    "note,Note,{header()}x,y,ann,{noon},,,A,1\n",
+  ]
+  expect parse(files[each(0..3)]) == parse("{header()}ann,{noon},,,A,1\n")
+}
+
 test "names are case-sensitive" {
   all = parse("{header()}ann,{noon},email,Spring,,\nann,{noon},,,a,1\nAnn,{noon},,,A,1\n")
   expect all.map(journey => journey.customer) == ["Ann", "ann"]
