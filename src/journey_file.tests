@@ -98,3 +98,59 @@ test "a made-up journey reads back as it was written" (seed: Int, number: u16) {
   is_empty = journey.records.is_empty() and journey.orders.is_empty()
   expect parse(header() + rows(journey)) == if is_empty { [] } else { [journey] }
 }
+
+table Space | text: Str {
+  nothing   | ""
+  plain     | "  "
+  tab       | "\t"
+  no_break  | "\u{a0}"
+  wide      | "\u{3000}"
+}
+
+data CellStyle { left: Space, right: Space, is_quoted: Bool }
+data RowStyle { cells: [CellStyle; 6], blank_row_above: List<Space> }
+data FileStyle { rows: [RowStyle; 4], others: List<Bool>, has_mark: Bool, has_cr: Bool }
+
+fn CellStyle.write(self, cell: Str) -> Text {
+  padded = "{@left.text}{cell}{@right.text}"
+  if @is_quoted {
+    "{@left.outside_quotes()}\"{padded}\"{@right.outside_quotes()}"
+  } else {
+    padded
+  }
+}
+
+fn Space.outside_quotes(self) -> Str {
+  if @text.is_ascii() { @text } else { "" }
+}
+
+fn FileStyle.write(self, rows: [Str]) -> Text {
+  var lines = List<Text>()
+  for at, style in @rows {
+    cells = rows[at].split(',').list()
+    if not style.blank_row_above.is_empty() {
+      lines.push(style.blank_row_above.map(space => space.text).join(","))
+    }
+
+    others = @others.map(is_named => if is_named { "note" } else { "" }).map(cell => "{cell}")
+    lines.push((List.filled_by(6, n => style.cells[n].write(cells[n])) + others).join(","))
+  }
+
+  (if @has_mark { "\u{feff}" } else { "" }) + lines.join(if @has_cr { "\r\n" } else { "\n" })
+}
+
+test "how a file is laid out never changes what's read from it" (style: FileStyle) {
+  rows: List<Text> = [
+    header().trim(),
+    "ann,{noon},email,spring sale,,",
+    "ann,{noon},direct,,,",
+    "ann,{noon},,,A,12.50",
+  ]
+  expect parse(style.write(rows.map(row => row[..]))) == parse(rows.join("\n"))
+}
+
+test "a row of the wrong width, or a second column of a name that's needed, is refused" {
+  row = each("ann,{noon},,,A,1,000.00", "ann,{noon},direct,,")
+  expect parse("{header()} \n{row}\n") fails csv.ParseError { line: 3, kind: :wrong_cell_count }
+  expect parse("Value ,{header()}") fails csv.ParseError { line: 1, kind: :duplicate_column }
+}
