@@ -43,6 +43,6 @@ marketing team should confirm them.
   fraction of a cent, an unknown channel, a campaign called (direct) or (unattributed), and a time
   that's finer than a nanosecond or in a leap second.
 - A file's orders may add up to at most 1,000,000,000,000,000.00, so that every total is exact.
-- Spaces around a cell, blank rows and other columns are ignored. Names are case-sensitive, apart
-  from the columns'.
+- Spaces around a cell, blank rows and other columns are ignored. That includes no-break spaces,
+  except outside a cell's quotes. Names are case-sensitive, apart from the columns'.
 - `split` puts a ' before a name that a spreadsheet would run as a formula.

@@ -1,20 +1,22 @@
 // The CSV file of journeys, which has a row for each visit record and each order, in any order.
 import csv
 import time { Timestamp }
+import unicode
 import ./journeys { Channel, Journey, Order, Visit }
 import ./money { Amount, Money }
 import ./shares { Earner }
 
-// A visit fills in channel and campaign, and an order fills in order and value.
-data Row { customer: Text, time: Text, channel: Channel?, campaign: Text, order: Text, value: Text }
+type Column = customer | time | channel | campaign | order | value
 
-Row is csv.Csv
+// A visit fills in channel and campaign, and an order fills in order and value.
+data Row { customer: Str, time: Str, channel: Str, campaign: Str, order: Str, value: Str }
 
 pub table Problem     | message: Str {
   no_customer         | "the customer is missing"
   bad_time            | "the time should look like 2026-03-01T09:30:00Z, or end in an offset"
   inexact_time        | "the time can't be finer than a nanosecond, or in a leap second"
   not_one_kind        | "a row needs either a channel, or an order and a value, but not both"
+  unknown_channel     | "the channel should be one of {Channel.all.map(each => each.name).join(", ")}"
   no_campaign         | "the campaign is missing"
   direct_has_campaign | "a direct arrival can't have a campaign"
   reserved_campaign   | "a campaign can't be called (direct) or (unattributed)"
@@ -41,7 +43,8 @@ type Event = visit(Visit) | order(Order)
 fn Row.event(self) -> Event {
   if @customer.is_empty() { fail Problem.no_customer }
   time = read_time(@time)
-  if @channel is some(channel) {
+  if not @channel.is_empty() {
+    channel = Channel.from_name(@channel) else fail Problem.unknown_channel
     if not @order.is_empty() or not @value.is_empty() { fail Problem.not_one_kind }
     check_campaign(@campaign, channel)
     return :visit(Visit { time, campaign: @campaign, channel })
@@ -93,18 +96,54 @@ fn Gathered.add(edit self, row: Row) {
   }
 }
 
+// How many cells a row has, and which of them holds each Column. The csv library's named reader
+// would refuse a blank row of another width, and a repeated name among the columns that we ignore.
+type Layout { width: Size, places: List<Size> }
+
+fn Layout.of(headings: [Text], line: Size) -> Layout {
+  names = headings.map(heading => unicode.trim(heading).lower_ascii())
+  places: List<Size> = Column.all.map(column => {
+    place = names.find(column.name) else fail MissingColumn { name: column.name }
+    if names[place + 1..].has(column.name) { fail csv.ParseError { line, kind: :duplicate_column } }
+    place
+  })
+
+  Layout { width: names.size, places }
+}
+
+fn Layout.read(self, cells: [Text], line: Size) -> Row {
+  if cells.size != @width { fail csv.ParseError { line, kind: :wrong_cell_count } }
+  Row {
+    customer: @cell(cells, :customer),
+    time: @cell(cells, :time),
+    channel: @cell(cells, :channel),
+    campaign: @cell(cells, :campaign),
+    order: @cell(cells, :order),
+    value: @cell(cells, :value),
+  }
+}
+
+fn Layout.cell(self, cells: [Text], column: Column) -> Str {
+  unicode.trim(cells[@places[Int(column)]])
+}
+
+// Moves to the next row that isn't blank, and returns false if there's none.
+fn next_row(edit reader: csv.Reader) -> Bool {
+  while reader.next() {
+    if not reader.row.all(cell => cell.is_blank()) { return true }
+  }
+
+  false
+}
+
 // Returns the journeys in order of customer. One bad row spoils the whole file, since leaving it
 // out would move credit without anyone noticing.
 pub fn parse(text: Str) -> List<Journey> {
-  var reader = csv.named_reader(text, ','), gathered = Gathered {}
-  reader.rename_columns(name => name.trim().lower_ascii())
-  for name in csv.column_names<Row>() {
-    if not reader.names.has(name) { fail MissingColumn { name } }
-  }
-
-  while reader.next() {
-    if reader.row.all(cell => cell.is_blank()) { continue }
-    row = reader.decode<Row>(csv.RecordOptions { trim_cells: true })
+  strict = csv.repair(text, ',', csv.Leniency { trim_around_quotes: true })
+  var reader = csv.reader(strict, ','), gathered = Gathered {}
+  layout = Layout.of(if next_row(edit reader) { reader.row } else { [] }, reader.line)
+  while next_row(edit reader) {
+    row = layout.read(reader.row, reader.line)
     gathered.add(row) catch problem { fail BadRow { line: reader.line, problem } }
   }
 
@@ -113,7 +152,7 @@ pub fn parse(text: Str) -> List<Journey> {
   all
 }
 
-pub fn header() -> Text { csv.column_names<Row>().join(",") + "\n" }
+pub fn header() -> Text { Column.all.map(column => column.name).join(",") + "\n" }
 
 // Returns one customer's rows in order of time, for `parse` to read.
 pub fn rows(journey: Journey) -> Text {

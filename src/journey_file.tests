@@ -61,6 +61,7 @@ test "a bad row is refused with its line" {
     ("ann,{noon},email,spring,B,1", :not_one_kind),
     ("ann,{noon},email,spring,,1", :not_one_kind),
     ("ann,{noon},,spring,B,1", :not_one_kind),
+    ("ann,{noon},radio,spring,,", :unknown_channel),
     ("ann,{noon},email,,,", :no_campaign),
     ("ann,{noon},direct,spring,,", :direct_has_campaign),
     ("ann,{noon},email,(direct),,", :reserved_campaign),
@@ -80,10 +81,6 @@ test "a bad row is refused with its line" {
 
     panic("{row} was accepted")
   }
-}
-
-test "an unknown channel is refused" {
-  expect parse("{header()}ann,{noon},radio,spring,,\n") fails csv.RecordError { line: 2, .. }
 }
 
 test "a damaged file is read or refused, and never panics" (position: u16, new_byte: u8?) {
