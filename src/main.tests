@@ -174,6 +174,28 @@ test "a name can't put control characters in a report" with scenarios {
   })
 }
 
+// Returns the label of each line that `compare` prints for an order that these campaigns share.
+fn labels_for(campaigns: [Text]) -> List<Text> {
+  var file = header + "ann,2026-03-01T09:00:00Z,,,A,1\n"
+  for campaign in campaigns {
+    file += "ann,2026-03-01T09:00:00Z,search,\"{campaign.replace("\"", "\"\"")}\",,\n"
+  }
+
+  var labels = List<Text>()
+  with_tool(() => {
+    lines = run_command("compare -", input: file).stdout.lines()
+    labels = lines[3..4 + campaigns.size].map(line => "{line.cut_text("  ").0}")
+  })
+
+  labels
+}
+
+test "a campaign's line can't pass for the total, or for another's" with scenarios {
+  expect labels_for(["Total"]) == [`"Total"`, "Total"]
+  expect labels_for(["(direct)\u{200e}"]) == [`"(direct)\u{200e}"`, "Total"]
+  expect labels_for(["shoes", "shoes\u{200b}"]) == [`"shoes"`, `"shoes\u{200b}"`, "Total"]
+}
+
 test "a campaign's name can't run as a spreadsheet formula" with scenarios {
   rows = "ann,2026-03-01T09:00:00Z,search,=1+1,,\nann,2026-03-01T09:00:00Z,,,A,1\n"
   with_tool(() => {
