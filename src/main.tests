@@ -196,6 +196,35 @@ test "a campaign's line can't pass for the total, or for another's" with scenari
   expect labels_for(["shoes", "shoes\u{200b}"]) == [`"shoes"`, `"shoes\u{200b}"`, "Total"]
 }
 
+// Ways to spell a name, and what a reader sees of each.
+table Spelling | text: Str                 | seen: Str {
+  total        | "Total"                   | "Total"
+  quoted_total | "\"Total\""               | "\"Total\""
+  direct       | "(dir\u{ad}ect)"          | "(direct)"
+  unattributed | "\u{2060}(unattributed)"  | "(unattributed)"
+  composed     | "caf\u{e9} sale"          | "caf\u{e9} sale"
+  decomposed   | "cafe\u{301} sale"        | "caf\u{e9} sale"
+  no_break     | "caf\u{e9}\u{a0}sale"     | "caf\u{e9} sale"
+  marked       | "caf\u{e9} sale\u{200f}"  | "caf\u{e9} sale"
+  control      | "a\u{1}b"                 | "a\u{fffd}b"
+  line_break   | "a\nb"                    | "a\u{fffd}b"
+  replaced     | "a\u{fffd}b"              | "a\u{fffd}b"
+  escaped      | "a\\u\{1}b"               | "a\\u\{1}b"
+  emoji        | "\u{2600}\u{fe0f} summer" | "\u{2600}\u{fe0f} summer"
+}
+
+test "no two lines look the same, whatever the campaigns are called" with scenarios {
+  chosen = Set.of([each(Spelling.all), each(Spelling.all), Spelling.emoji]).keys()
+  labels = labels_for(chosen.map(spelling => "{spelling.text}"))
+  var seen = Set.of(["(direct)", "(unattributed)"].map(label => "{label}"))
+  for label in labels {
+    seen.add(Spelling.all.first_where(spelling => spelling.text == label)?.seen else label)
+  }
+
+  expect seen.size == labels.size + 2
+  expect labels.has(Spelling.emoji.text)  // A name that's like no other is left alone.
+}
+
 test "a campaign's name can't run as a spreadsheet formula" with scenarios {
   rows = "ann,2026-03-01T09:00:00Z,search,=1+1,,\nann,2026-03-01T09:00:00Z,,,A,1\n"
   with_tool(() => {
