@@ -37,6 +37,9 @@ marketing team should confirm them.
 - A correction counts an order as changed only if some line's amount differs, so losing a share of
   0.00 isn't a change.
 - A campaign that runs on several channels has one line.
+- A campaign whose line would look like another, or like the Total, has its name in quotes, with a
+  code such as \u{200b} for each character that isn't plain ASCII. So does one that starts with a
+  quote. Letters of different alphabets that look alike aren't noticed.
 - The old routine says nothing of a sale with no visit. The comparison shows it as unattributed, and
   not as lost.
 - One bad row refuses the whole file. That includes a repeated order, a refund (a negative value), a

@@ -4,6 +4,7 @@ import unicode { Align }
 import ./comparison { Comparison, Line }
 import ./corrections { Cause, Correction, Fate }
 import ./journeys { Journey, Order }
+import ./labels
 import ./money { Money }
 import ./shares { Earner }
 
@@ -81,11 +82,11 @@ fn legend(comparison: Comparison) -> Text {
 fn campaign_table(comparison: Comparison, headings: [Text], cells: fn(Line) -> List<Text>) -> Text {
   var earners = comparison.lines.keys(), rows: List<List<Text>> = [row("Campaign", headings)]
   earners.sort_by(earner => (rank(earner), -comparison.lines[earner].new_credit(), earner.label()))
-  for earner in earners {
-    rows.push(row(earner.label(), cells(comparison.lines[earner])))
+  for at, label in labels.of(earners) {
+    rows.push(row(label, cells(comparison.lines[earners[at]])))
   }
 
-  rows.push(row("Total", cells(comparison.total())))
+  rows.push(row(labels.total, cells(comparison.total())))
   unicode.format_table(rows, [Align.left] + List.filled(headings.size, Align.right))
 }
 
