@@ -1,16 +1,37 @@
 #!/bin/sh
-# Checks that the time doesn't grow with the square of the input. Each run takes about a second.
+# Checks that the time doesn't grow with the square of the input, whichever way a file is large.
+# Each run takes a few seconds at most.
 set -eu
 
-# One customer with 300,000 visits, a minute apart, and an order after every tenth.
-awk 'BEGIN {
-  print "customer,time,channel,campaign,order,value"
-  for (n = 0; n < 300000; n++) {
-    time = sprintf("2026-%02d-%02dT%02d:%02d:00Z",
-      n / 40320 + 1, n / 1440 % 28 + 1, n / 60 % 24, n % 60)
-    print "guest," time ",search,c" n % 50 ",,"
-    if (n % 10 == 9) print "guest," time ",,,A" n ",99.99"
-  }
-}' > journeys.csv
-timeout 60 "$PROGRAM" split journeys.csv > credits.csv
-test "$(wc -l < credits.csv)" -eq 300001
+# Writes 300,000 visits, a minute apart, and 30,000 orders. The arguments are how many customers and
+# campaigns there are, and whether the orders come before, among or after the visits.
+write_journeys() {
+  awk -v customers="$1" -v campaigns="$2" -v placed="$3" 'BEGIN {
+    print "customer,time,channel,campaign,order,value"
+    year = placed == "before" ? 2025 : placed == "among" ? 2026 : 2027
+    for (n = 0; n < 300000; n++) {
+      customer = int(n / 10) % customers
+      time = sprintf("%02d-%02dT%02d:%02d:00Z",
+        n / 40320 + 1, n / 1440 % 28 + 1, n / 60 % 24, n % 60)
+      print customer ",2026-" time ",search,c" n % campaigns ",,"
+      if (n % 10 == 9) print customer "," year "-" time ",,,A" n ",99.99"
+    }
+  }' > journeys.csv
+}
+
+expect_rows() {
+  timeout 60 "$PROGRAM" split journeys.csv > credits.csv
+  test "$(tail -n +2 credits.csv | wc -l)" -eq "$1"
+}
+
+# One customer. With a single campaign, all the records are reloads of one visit.
+write_journeys 1 50 among; expect_rows 300000
+write_journeys 1 1 among; expect_rows 30000
+write_journeys 1 50 before; expect_rows 30000
+write_journeys 1 50 after; expect_rows 30000
+timeout 60 "$PROGRAM" explain journeys.csv A9 > report
+
+# Many customers and campaigns. Only here is compare run, since the old routine has to be given all
+# of a customer's records for each order.
+write_journeys 30000 100000 among; expect_rows 300000
+timeout 60 "$PROGRAM" compare journeys.csv > report
