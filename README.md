@@ -98,6 +98,7 @@ moment, who gets a spare cent, reading the file, finding the order to explain, m
 and all that's printed. `split`, `compare` and `explain` are checked against a separate slow model,
 which has its own version of the old routine.
 
-The file is held in memory. Half a million customers (3.6 million rows) took 750 MB, with 3 seconds
-to split and 12 to compare. Each order goes through all of its customer's records, so one customer
-with 10,000 records and 1,000 orders took 8 seconds to compare.
+The file is held in memory. Half a million customers (3.6 million rows) took 810 MB, with 3 seconds
+to split and 21 to compare. For each order, `split` goes back only to 30 minutes before the previous
+purchase, but `compare` has to give the old routine all of the customer's records. So one customer
+with 10,000 records and 1,000 orders took 15 seconds to compare, and twice as many took 65.

@@ -66,14 +66,69 @@ pub fn shortlist(journey: Journey, order: Order) -> Shortlist {
   claim is_in_order(result.distinct) and is_in_order(result.merged) and is_in_order(result.recent)
   claim is_in_order(result.unspent) and is_in_order(result.earning)
 
-  previous = previous_purchase(journey.orders, order.time)
-  logged = journey.records.filter(record => record.time <= order.time)
+  apply_rules(journey.records, previous_purchase(journey.orders, order.time), order.time)
+}
+
+fn apply_rules(records: [Visit], previous: Timestamp?, purchased: Timestamp) -> Shortlist {
+  proved require records.sorted((a, b) => a.is_before(b))
+  claim every visit: Visit {
+    result.unspent.has(visit)
+      == (records.has(visit)
+        and visit.time <= purchased
+        and not merging.is_reload(visit, records)
+        and is_within(visit.channel.window, visit.time, purchased)
+        and (previous is not some(time) or visit.time > time))
+  }
+
+  claim result.earning == preferring_advertising(result.unspent)
+  claim is_in_order(result.unspent) and is_in_order(result.earning)
+
+  logged = records.filter(record => record.time <= purchased)
   distinct = merging.without_duplicates(logged)
   merged = merging.without_reloads(distinct)
-  recent = merged.filter(visit => is_within(visit.channel.window, visit.time, order.time))
+  recent = merged.filter(visit => is_within(visit.channel.window, visit.time, purchased))
   unspent = recent.filter(visit => previous is not some(time) or visit.time > time)
   earning = preferring_advertising(unspent)
   Shortlist { logged, distinct, merged, recent, unspent, earning }
+}
+
+// The records since the previous purchase, and those that they could be reloads of.
+fn records_between(records: [Visit], previous: Timestamp?, purchased: Timestamp) -> [Visit] {
+  proved require records.sorted((a, b) => a.is_before(b))
+  claim result.sorted((a, b) => a.is_before(b))
+  claim every visit: Visit {
+    result.has(visit)
+      == (records.has(visit)
+        and visit.time <= purchased
+        and (previous is not some(time) or is_within(merging.reload_gap, visit.time, time)))
+  }
+
+  logged = records[..records.partition_point(record => record.time <= purchased)]
+  start = logged.partition_point(
+    record => previous is some(time) and not is_within(merging.reload_gap, record.time, time)
+  )
+  logged[start..]
+}
+
+// Gives the shortlist's answer, without going through the customer's whole history for each order.
+fn earning_visits(journey: Journey, order: Order) -> List<Visit> {
+  claim is_in_order(result)
+  claim every visit: Visit { result.has(visit) == earns(visit, journey, order) }
+
+  previous = previous_purchase(journey.orders, order.time)
+  nearby = records_between(journey.records, previous, order.time)
+  visits = apply_rules(nearby, previous, order.time)
+  prove every visit: Visit {
+    if visit.time <= order.time and (previous is not some(time) or visit.time > time) {
+      merging.is_reload(visit, nearby) == merging.is_reload(visit, journey.records)
+    }
+  }
+
+  prove every visit: Visit {
+    visits.unspent.has(visit) == qualifies(visit, journey, order)
+  }
+
+  visits.earning
 }
 
 // The rules again, for one record and with no lists. Each adds one rule to the one above it.
@@ -138,7 +193,7 @@ pub fn credits(journey: Journey, order: Order) -> List<Credit> {
     shares.is_fair_share(credit.amount.units, order.value.units, at, result.size)
   }
 
-  shares.split(order.value, shortlist(journey, order).earning)
+  shares.split(order.value, earning_visits(journey, order))
 }
 
 // Only the set of records matters, so neither duplicating nor reordering them changes anything.
@@ -153,12 +208,14 @@ pub proof fn duplicates_change_nothing(
   claim credits(Journey.new(customer, records, orders), order)
     == credits(Journey.new(customer, other_records, orders), order)
 
-  a = Journey.new(customer, records, orders).records.filter(record => record.time <= order.time)
-  b = Journey.new(customer, other_records, orders).records
-    .filter(record => record.time <= order.time)
-  same_members_sorted(
-    merging.without_duplicates(a),
-    merging.without_duplicates(b),
-    (x, y) => x.is_before(y),
-  )
+  a = Journey.new(customer, records, orders)
+  b = Journey.new(customer, other_records, orders)
+  prove every visit: Visit { a.records.has(visit) == b.records.has(visit) }
+  prove every visit: Visit {
+    merging.is_reload(visit, a.records) == merging.is_reload(visit, b.records)
+  }
+
+  prove every visit: Visit { qualifies(visit, a, order) == qualifies(visit, b, order) }
+  prove every visit: Visit { earns(visit, a, order) == earns(visit, b, order) }
+  same_members_sorted(earning_visits(a, order), earning_visits(b, order), (x, y) => x.is_before(y))
 }

@@ -208,7 +208,7 @@ pub fn stages(journey: Journey, order: Order) -> [Tally; stage_count] {
     split(order.value, visits.merged),
     split(order.value, visits.recent),
     split(order.value, visits.unspent),
-    split(order.value, visits.earning),
+    tally(attribution.credits(journey, order)),
   ]
 }
 
