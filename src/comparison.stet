@@ -238,7 +238,18 @@ fn paid(take tally: Tally) -> Tally {
   tally
 }
 
+// No correction is shown with another's change, as a reload's might be under Duplicates.
+pub proof fn changes_are_not_mixed_up(comparison: Comparison, earner: Earner, step: Size) {
+  require comparison.lines.has(earner), step < Correction.all.size
+  claim comparison.lines[earner].change(Correction.all[step]).units
+    == comparison.added.sum(each => (each.stages[step + 1].get(earner) else 0).units)
+      - comparison.added.sum(each => (each.stages[step].get(earner) else 0).units)
+}
+
 pub fn Comparison.orders_changed_by(self, correction: Correction) -> Int {
+  spec step = Int(correction)
+  claim result == @added.count(each => not pays_the_same(each.stages[step], each.stages[step + 1]))
+
   @changed_counts[Int(correction)]
 }
 
