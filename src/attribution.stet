@@ -72,10 +72,13 @@ pub fn shortlist(journey: Journey, order: Order) -> Shortlist {
 fn apply_rules(records: [Visit], previous: Timestamp?, purchased: Timestamp) -> Shortlist {
   proved require records.sorted((a, b) => a.is_before(b))
   claim every visit: Visit {
+    result.merged.has(visit)
+      == (records.has(visit) and visit.time <= purchased and not merging.is_reload(visit, records))
+  }
+
+  claim every visit: Visit {
     result.unspent.has(visit)
-      == (records.has(visit)
-        and visit.time <= purchased
-        and not merging.is_reload(visit, records)
+      == (result.merged.has(visit)
         and is_within(visit.channel.window, visit.time, purchased)
         and (previous is not some(time) or visit.time > time))
   }
