@@ -84,7 +84,8 @@ For any comparison that's produced:
   the ones that its own rule names.
 - A line's New is what `split` gives it. The Total is the sum of the lines, and from Rounding on it
   equals the sales.
-- A line's old credit plus its changes is its new credit, whether by correction or by cause.
+- A line's old credit plus its changes is its new credit, whether by correction or by cause. The
+  change under a correction is the difference that it makes to that line's orders.
 - Double counting is just the change from Duplicates and Reloads. A customer with no duplicate or
   reload adds nothing to it.
 - An order counts as changed by a correction exactly if that changes what some line gets from it.
@@ -93,10 +94,11 @@ For any comparison that's produced:
 within a cent for each record. Nothing is proved about the Python. That the check accepts its real
 answers, and refuses others, is only tested.
 
-**Only tested:** the lengths of the windows and of the reload gap, the order of visits at the same
-moment, who gets a spare cent, reading the file, finding the order to explain, making up journeys,
-and all that's printed. `split`, `compare` and `explain` are checked against a separate slow model,
-which has its own version of the old routine.
+**Only tested:** the lengths of the windows and of the reload gap, their edges below a microsecond,
+the order of visits at the same moment, who gets a spare cent, reading the file and its times,
+finding the order to explain, making up journeys, the time that a run takes, and all that's printed,
+including that no two lines have the same label. `split`, `compare` and `explain` are checked
+against a separate slow model, which has its own version of the old routine.
 
 The file is held in memory. Half a million customers (3.6 million rows) took 810 MB, with 3 seconds
 to split and 21 to compare. For each order, `split` goes back only to 30 minutes before the previous
