@@ -2,6 +2,7 @@
 import time { Timestamp }
 import ./journeys { Journey, Order, Visit, is_in_order, is_within }
 import ./merging
+import ./policies { Policy }
 import ./shares { Credit }
 
 // The visits that are still in the running for one order after each rule. Each list is in order of
@@ -40,7 +41,7 @@ fn preferring_advertising(visits: [Visit]) -> List<Visit> {
   if advertising.is_empty() { copy visits } else { advertising }
 }
 
-pub fn shortlist(journey: Journey, order: Order) -> Shortlist {
+pub fn shortlist(journey: Journey, order: Order, policy: Policy) -> Shortlist {
   // A record is there as often as it was logged.
   claim every visit: Visit {
     result.logged.count_of(visit)
@@ -52,34 +53,47 @@ pub fn shortlist(journey: Journey, order: Order) -> Shortlist {
   }
 
   claim every visit: Visit {
-    result.merged.has(visit) == starts_visit(visit, journey, order)
+    result.merged.has(visit) == starts_visit(visit, journey, order, policy)
   }
 
-  claim every visit: Visit { result.recent.has(visit) == is_recent(visit, journey, order) }
   claim every visit: Visit {
-    result.unspent.has(visit) == qualifies(visit, journey, order)
+    result.recent.has(visit) == is_recent(visit, journey, order, policy)
   }
 
-  claim every visit: Visit { result.earning.has(visit) == earns(visit, journey, order) }
+  claim every visit: Visit {
+    result.unspent.has(visit) == qualifies(visit, journey, order, policy)
+  }
+
+  claim every visit: Visit {
+    result.earning.has(visit) == earns(visit, journey, order, policy)
+  }
+
   claim result.earning == preferring_advertising(result.unspent)
   claim result.logged.sorted((a, b) => a.is_before(b))
   claim is_in_order(result.distinct) and is_in_order(result.merged) and is_in_order(result.recent)
   claim is_in_order(result.unspent) and is_in_order(result.earning)
 
-  apply_rules(journey.records, previous_purchase(journey.orders, order.time), order.time)
+  apply_rules(journey.records, previous_purchase(journey.orders, order.time), order.time, policy)
 }
 
-fn apply_rules(records: [Visit], previous: Timestamp?, purchased: Timestamp) -> Shortlist {
+fn apply_rules(
+  records: [Visit],
+  previous: Timestamp?,
+  purchased: Timestamp,
+  policy: Policy,
+) -> Shortlist {
   proved require records.sorted((a, b) => a.is_before(b))
   claim every visit: Visit {
     result.merged.has(visit)
-      == (records.has(visit) and visit.time <= purchased and not merging.is_reload(visit, records))
+      == (records.has(visit)
+        and visit.time <= purchased
+        and not merging.is_reload(visit, records, policy.reload_gap))
   }
 
   claim every visit: Visit {
     result.unspent.has(visit)
       == (result.merged.has(visit)
-        and is_within(visit.channel.window, visit.time, purchased)
+        and policy.is_in_window(visit, purchased)
         and (previous is not some(time) or visit.time > time))
   }
 
@@ -88,47 +102,53 @@ fn apply_rules(records: [Visit], previous: Timestamp?, purchased: Timestamp) -> 
 
   logged = records.filter(record => record.time <= purchased)
   distinct = merging.without_duplicates(logged)
-  merged = merging.without_reloads(distinct)
-  recent = merged.filter(visit => is_within(visit.channel.window, visit.time, purchased))
+  merged = merging.without_reloads(distinct, policy.reload_gap)
+  recent = merged.filter(visit => policy.is_in_window(visit, purchased))
   unspent = recent.filter(visit => previous is not some(time) or visit.time > time)
   earning = preferring_advertising(unspent)
   Shortlist { logged, distinct, merged, recent, unspent, earning }
 }
 
 // The records since the previous purchase, and those that they could be reloads of.
-fn records_between(records: [Visit], previous: Timestamp?, purchased: Timestamp) -> [Visit] {
+fn records_between(
+  records: [Visit],
+  previous: Timestamp?,
+  purchased: Timestamp,
+  policy: Policy,
+) -> [Visit] {
   proved require records.sorted((a, b) => a.is_before(b))
   claim result.sorted((a, b) => a.is_before(b))
   claim every visit: Visit {
     result.has(visit)
       == (records.has(visit)
         and visit.time <= purchased
-        and (previous is not some(time) or is_within(merging.reload_gap, visit.time, time)))
+        and (previous is not some(time) or is_within(policy.reload_gap, visit.time, time)))
   }
 
   logged = records[..records.partition_point(record => record.time <= purchased)]
   start = logged.partition_point(
-    record => previous is some(time) and not is_within(merging.reload_gap, record.time, time)
+    record => previous is some(time) and not is_within(policy.reload_gap, record.time, time)
   )
   logged[start..]
 }
 
 // Gives the shortlist's answer, without going through the customer's whole history for each order.
-fn earning_visits(journey: Journey, order: Order) -> List<Visit> {
+fn earning_visits(journey: Journey, order: Order, policy: Policy) -> List<Visit> {
   claim is_in_order(result)
-  claim every visit: Visit { result.has(visit) == earns(visit, journey, order) }
+  claim every visit: Visit { result.has(visit) == earns(visit, journey, order, policy) }
 
   previous = previous_purchase(journey.orders, order.time)
-  nearby = records_between(journey.records, previous, order.time)
-  visits = apply_rules(nearby, previous, order.time)
+  nearby = records_between(journey.records, previous, order.time, policy)
+  visits = apply_rules(nearby, previous, order.time, policy)
   prove every visit: Visit {
     if visit.time <= order.time and (previous is not some(time) or visit.time > time) {
-      merging.is_reload(visit, nearby) == merging.is_reload(visit, journey.records)
+      merging.is_reload(visit, nearby, policy.reload_gap)
+        == merging.is_reload(visit, journey.records, policy.reload_gap)
     }
   }
 
   prove every visit: Visit {
-    visits.unspent.has(visit) == qualifies(visit, journey, order)
+    visits.unspent.has(visit) == qualifies(visit, journey, order, policy)
   }
 
   visits.earning
@@ -139,40 +159,43 @@ pub spec fn is_logged(visit: Visit, journey: Journey, order: Order) -> Bool {
   journey.records.has(visit) and visit.time <= order.time
 }
 
-pub spec fn starts_visit(visit: Visit, journey: Journey, order: Order) -> Bool {
-  is_logged(visit, journey, order) and not merging.is_reload(visit, journey.records)
+pub spec fn starts_visit(visit: Visit, journey: Journey, order: Order, policy: Policy) -> Bool {
+  is_logged(visit, journey, order)
+    and not merging.is_reload(visit, journey.records, policy.reload_gap)
 }
 
-pub spec fn is_recent(visit: Visit, journey: Journey, order: Order) -> Bool {
-  starts_visit(visit, journey, order) and is_within(visit.channel.window, visit.time, order.time)
+pub spec fn is_recent(visit: Visit, journey: Journey, order: Order, policy: Policy) -> Bool {
+  starts_visit(visit, journey, order, policy)
+    and policy.windows.get(visit.channel) is some(window)
+    and is_within(window, visit.time, order.time)
 }
 
-pub spec fn qualifies(visit: Visit, journey: Journey, order: Order) -> Bool {
-  is_recent(visit, journey, order)
+pub spec fn qualifies(visit: Visit, journey: Journey, order: Order, policy: Policy) -> Bool {
+  is_recent(visit, journey, order, policy)
     and every other in journey.orders { not (visit.time <= other.time < order.time) }
 }
 
 // A direct arrival gives way to any advertising visit that qualifies.
-pub spec fn earns(visit: Visit, journey: Journey, order: Order) -> Bool {
-  qualifies(visit, journey, order)
+pub spec fn earns(visit: Visit, journey: Journey, order: Order, policy: Policy) -> Bool {
+  qualifies(visit, journey, order, policy)
     and (visit.channel != :direct or every other in journey.records {
-      other.channel == :direct or not qualifies(other, journey, order)
+      other.channel == :direct or not qualifies(other, journey, order, policy)
     })
 }
 
 // The new result for one of a journey's orders.
-pub fn credits(journey: Journey, order: Order) -> List<Credit> {
+pub fn credits(journey: Journey, order: Order, policy: Policy) -> List<Credit> {
   claim result.sum(credit => credit.amount.units) == order.value.units
   claim every credit in result { credit.amount >= 0 }
   claim every credit in result {
-    if credit.visit is some(visit) { qualifies(visit, journey, order) }
+    if credit.visit is some(visit) { qualifies(visit, journey, order, policy) }
   }
 
   // Money is left unattributed only if no visit qualifies, and goes to a direct arrival only if no
   // advertising visit does.
   claim every credit in result {
     every record in journey.records {
-      if qualifies(record, journey, order) {
+      if qualifies(record, journey, order, policy) {
         credit.visit is some(visit) and (visit.channel != :direct or record.channel == :direct)
       }
     }
@@ -181,7 +204,7 @@ pub fn credits(journey: Journey, order: Order) -> List<Credit> {
   // Each visit that earns has exactly one credit, and no other visit has any.
   claim every visit: Visit {
     result.count(credit => credit.visit == visit)
-      == if earns(visit, journey, order) { 1 } else { 0 }
+      == if earns(visit, journey, order, policy) { 1 } else { 0 }
   }
 
   // They're in order of time, so the larger shares go to the earliest and the latest.
@@ -196,7 +219,7 @@ pub fn credits(journey: Journey, order: Order) -> List<Credit> {
     shares.is_fair_share(credit.amount.units, order.value.units, at, result.size)
   }
 
-  shares.split(order.value, earning_visits(journey, order))
+  shares.split(order.value, earning_visits(journey, order, policy))
 }
 
 // Only the set of records matters, so neither duplicating nor reordering them changes anything.
@@ -206,19 +229,31 @@ pub proof fn duplicates_change_nothing(
   other_records: List<Visit>,
   orders: List<Order>,
   order: Order,
+  policy: Policy,
 ) {
   require every visit: Visit { records.has(visit) == other_records.has(visit) }
-  claim credits(Journey.new(customer, records, orders), order)
-    == credits(Journey.new(customer, other_records, orders), order)
+  claim credits(Journey.new(customer, records, orders), order, policy)
+    == credits(Journey.new(customer, other_records, orders), order, policy)
 
   a = Journey.new(customer, records, orders)
   b = Journey.new(customer, other_records, orders)
   prove every visit: Visit { a.records.has(visit) == b.records.has(visit) }
   prove every visit: Visit {
-    merging.is_reload(visit, a.records) == merging.is_reload(visit, b.records)
+    merging.is_reload(visit, a.records, policy.reload_gap)
+      == merging.is_reload(visit, b.records, policy.reload_gap)
   }
 
-  prove every visit: Visit { qualifies(visit, a, order) == qualifies(visit, b, order) }
-  prove every visit: Visit { earns(visit, a, order) == earns(visit, b, order) }
-  same_members_sorted(earning_visits(a, order), earning_visits(b, order), (x, y) => x.is_before(y))
+  prove every visit: Visit {
+    qualifies(visit, a, order, policy) == qualifies(visit, b, order, policy)
+  }
+
+  prove every visit: Visit {
+    earns(visit, a, order, policy) == earns(visit, b, order, policy)
+  }
+
+  same_members_sorted(
+    earning_visits(a, order, policy),
+    earning_visits(b, order, policy),
+    (x, y) => x.is_before(y),
+  )
 }

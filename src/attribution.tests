@@ -1,5 +1,6 @@
 import ./journeys { Channel }
 import ./money { Amount, Money }
+import ./policies { defaults }
 
 const purchased = Moment.epoch()
 
@@ -8,7 +9,11 @@ fn visit(before: Duration, campaign: Str, channel: Channel = :search) -> Visit {
 }
 
 // Splits an order of 100.00, which came this long after each of the customer's other orders.
-fn split(take records: List<Visit>, since_others: [Duration] = []) -> List<(Text, Money)> {
+fn split(
+  take records: List<Visit>,
+  since_others: [Duration] = [],
+  policy: Policy = defaults,
+) -> List<(Text, Money)> {
   order = Order { time: Timestamp.of(purchased), id: "this", value: 100 }
   others = since_others.map(since => Order {
     time: Timestamp.of(purchased - since),
@@ -16,7 +21,7 @@ fn split(take records: List<Visit>, since_others: [Duration] = []) -> List<(Text
     value: 1,
   })
 
-  credits(Journey.new("ann", records, others + [order]), order)
+  credits(Journey.new("ann", records, others + [order]), order, policy)
     .map(credit => (credit.visit?.campaign else "nobody", credit.amount))
 }
 
@@ -29,7 +34,7 @@ test "ties within a campaign go by channel, as README.md lists them" {
   channels: List<Channel> = [:search, :affiliate, :email, :social, :display]
   order = Order { time: Timestamp.of(purchased), id: "this", value: 100 }
   journey = Journey.new("ann", channels.reversed().map(channel => visit(1h, "a", channel)), [order])
-  expect credits(journey, order).filter_map(credit => credit.visit?.channel) == channels
+  expect credits(journey, order, defaults).filter_map(credit => credit.visit?.channel) == channels
 }
 
 test "a visit at the moment of the purchase earns, and a later one doesn't" {
@@ -75,4 +80,12 @@ test "an order at the same moment, or a later one, uses up no visits" {
 test "duplicating a record changes nothing" {
   records: List<Visit> = [visit(3h, "a"), visit(3h, "a", :email), visit(0s, "b"), visit(-1h, "c")]
   expect split(records + [records[each(0..4)]]) == split(records)
+}
+
+test "the window and the reload gap are the policy's" {
+  var policy = Policy { ..defaults, reload_gap: 5m }
+  policy.windows[:search] = 1h
+  expect split([visit(1h + 1us, "a"), visit(1h, "b")], policy: policy) == [("b", 100)]
+  expect split([visit(5m, "a"), visit(0s, "a")], policy: policy) == [("a", 100)]
+  expect split([visit(5m + 1us, "a"), visit(0s, "a")], policy: policy) == [("a", 50), ("a", 50)]
 }

@@ -2,6 +2,7 @@
 import ./corrections { Cause, Correction, Tally, stage_count }
 import ./journeys { Journey, Order }
 import ./money { Money }
+import ./policies { Policy }
 import ./shares { Earner }
 
 // A credit at each stage.
@@ -61,6 +62,7 @@ pub spec fn column_total(lines: Map<Earner, Line>, stage: Int) -> Int {
 spec data Added { journey: Journey, order: Order, stages: [Tally; stage_count] }
 
 pub type Comparison {
+  pub readonly policy: Policy,
   pub readonly lines: Map<Earner, Line> = Map(),
   pub readonly order_count: Int = 0,
   pub readonly sales: Money = 0,
@@ -82,7 +84,13 @@ pub type Comparison {
   claim every earner: Earner {
     every stage in 2..stage_count {
       cents_on(@lines, earner, stage) == @added.sum(
-        each => corrections.cents_after(Correction.all[stage - 1], earner, each.journey, each.order)
+        each => corrections.cents_after(
+          Correction.all[stage - 1],
+          earner,
+          each.journey,
+          each.order,
+          @policy,
+        )
       )
     }
   }
@@ -96,7 +104,7 @@ pub type Comparison {
       == @added.count(each => not pays_the_same(each.stages[step], each.stages[step + 1]))
   }
 
-pub fn Comparison.new() -> Comparison { Comparison {} }
+pub fn Comparison.new(policy: Policy) -> Comparison { Comparison { policy } }
 
 spec fn orders_in(added: [Added]) -> [(Journey, Order)] {
   added.map(each => (each.journey, each.order))
@@ -106,15 +114,16 @@ spec fn orders_of(all: [Journey]) -> [(Journey, Order)] {
   all.flat_map(journey => journey.orders.map(order => (journey, order)))
 }
 
-pub fn Comparison.of(all: [Journey]) -> Comparison {
+pub fn Comparison.of(all: [Journey], policy: Policy) -> Comparison {
   // Each order is added once, with its own customer's journey.
+  claim if succeeds { identical(result.policy, policy) }
   claim if succeeds { orders_in(result.added) == orders_of(all) }
   claim if succeeds {
     result.sales.units == all.sum(journey => journey.orders.sum(order => order.value.units))
       and result.order_count == all.sum(journey => journey.orders.size)
   }
 
-  var comparison = Comparison.new()
+  var comparison = Comparison.new(policy)
   for done, journey in all {
     invariant orders_in(comparison.added) == orders_of(all[..done])
 
@@ -131,11 +140,11 @@ pub fn Comparison.of(all: [Journey]) -> Comparison {
 
 pub fn Comparison.add(edit self, journey: Journey, order: Order) {
   claim if succeeds {
-    last corrections.stages(journey, order) returned tallies
+    last corrections.stages(journey, order, @policy) returned tallies
       and identical(@added, old @added + [Added { journey, order, stages: tallies }])
   }
 
-  stages = corrections.stages(journey, order)
+  stages = corrections.stages(journey, order, @policy)
   for stage, tally in stages {
     invariant every other in 0..stage_count {
       column_total(@lines, other)

@@ -4,6 +4,7 @@ import ./merging
 import ./journeys { Journey, Order, Visit, is_in_order }
 import ./legacy { Legacy, Record }
 import ./money { Amount, Money }
+import ./policies { Policy }
 import ./shares { Credit, Earner }
 
 pub table Cause   | title: Str {
@@ -102,15 +103,20 @@ fn is_explained(old_answer: Tally, value: Amount, logged: [Visit]) -> Bool {
 
 // An order's credits if the corrections stopped at this one, with exact arithmetic. After the last,
 // they're the ones that `split` prints.
-pub spec fn credits_after(correction: Correction, journey: Journey, order: Order) -> [Credit] {
-  visits = attribution.shortlist(journey, order)
+pub spec fn credits_after(
+  correction: Correction,
+  journey: Journey,
+  order: Order,
+  policy: Policy,
+) -> [Credit] {
+  visits = attribution.shortlist(journey, order, policy)
   match correction {
     :two_visits | :rounding => shares.split(order.value, visits.logged)
     :duplicates => shares.split(order.value, visits.distinct)
     :reloads => shares.split(order.value, visits.merged)
     :windows => shares.split(order.value, visits.recent)
     :repeats => shares.split(order.value, visits.unspent)
-    :direct => attribution.credits(journey, order)
+    :direct => attribution.credits(journey, order, policy)
   }
 }
 
@@ -120,23 +126,24 @@ pub spec fn cents_after(
   earner: Earner,
   journey: Journey,
   order: Order,
+  policy: Policy,
 ) -> Int {
   opaque
-  credits_after(correction, journey, order)
+  credits_after(correction, journey, order, policy)
     .sum(credit => if credit.earner() == earner { credit.amount.units } else { 0 })
 }
 
 // Whether none of the records is a duplicate or a reload.
-spec fn counts_nothing_twice(records: [Visit]) -> Bool {
+spec fn counts_nothing_twice(records: [Visit], policy: Policy) -> Bool {
   every record in records {
-    records.count_of(record) == 1 and not merging.is_reload(record, records)
+    records.count_of(record) == 1 and not merging.is_reload(record, records, policy.reload_gap)
   }
 }
 
 // Returns who is credited with the order at each stage.
-pub fn stages(journey: Journey, order: Order) -> [Tally; stage_count] {
+pub fn stages(journey: Journey, order: Order, policy: Policy) -> [Tally; stage_count] {
   claim if succeeds {
-    result[stage_count - 1] == tally(attribution.credits(journey, order))
+    result[stage_count - 1] == tally(attribution.credits(journey, order, policy))
   }
 
   claim if succeeds {
@@ -160,12 +167,16 @@ pub fn stages(journey: Journey, order: Order) -> [Tally; stage_count] {
 
   claim if succeeds {
     result[1]
-      == if attribution.shortlist(journey, order).logged.size == 2 { result[2] } else { result[0] }
+      == if attribution.shortlist(journey, order, policy).logged.size == 2 {
+        result[2]
+      } else {
+        result[0]
+      }
   }
 
   claim if succeeds {
     every stage in 2..stage_count {
-      result[stage] == tally(credits_after(Correction.all[stage - 1], journey, order))
+      result[stage] == tally(credits_after(Correction.all[stage - 1], journey, order, policy))
     }
   }
 
@@ -173,20 +184,20 @@ pub fn stages(journey: Journey, order: Order) -> [Tally; stage_count] {
     every earner: Earner {
       every stage in 2..stage_count {
         (result[stage].get(earner) else 0).units
-          == cents_after(Correction.all[stage - 1], earner, journey, order)
+          == cents_after(Correction.all[stage - 1], earner, journey, order, policy)
       }
     }
   }
 
   // The old routine is never blamed for double counting that didn't happen.
-  claim if succeeds and counts_nothing_twice(journey.records) {
+  claim if succeeds and counts_nothing_twice(journey.records, policy) {
     every correction: Correction {
       correction.cause != :double_counting or result[Int(correction) + 1] == result[Int(correction)]
     }
   }
 
-  visits = attribution.shortlist(journey, order)
-  prove if counts_nothing_twice(journey.records) {
+  visits = attribution.shortlist(journey, order, policy)
+  prove if counts_nothing_twice(journey.records, policy) {
     visits.logged == visits.distinct and visits.distinct == visits.merged
   } by {
     prove is_in_order(visits.logged)
@@ -208,7 +219,7 @@ pub fn stages(journey: Journey, order: Order) -> [Tally; stage_count] {
     split(order.value, visits.merged),
     split(order.value, visits.recent),
     split(order.value, visits.unspent),
-    tally(attribution.credits(journey, order)),
+    tally(attribution.credits(journey, order, policy)),
   ]
 }
 
@@ -216,13 +227,19 @@ pub fn stages(journey: Journey, order: Order) -> [Tally; stage_count] {
 pub type Fate = shares_sale | after_purchase | removed_by(Correction)
 
 // The first rule that objects to a record, which has `earlier` before it in the journey.
-spec fn fate_of(record: Visit, earlier: [Visit], journey: Journey, order: Order) -> Fate {
+spec fn fate_of(
+  record: Visit,
+  earlier: [Visit],
+  journey: Journey,
+  order: Order,
+  policy: Policy,
+) -> Fate {
   if record.time > order.time { return :after_purchase }
   if earlier.has(record) { return :removed_by(:duplicates) }
-  if not attribution.starts_visit(record, journey, order) { return :removed_by(:reloads) }
-  if not attribution.is_recent(record, journey, order) { return :removed_by(:windows) }
-  if not attribution.qualifies(record, journey, order) { return :removed_by(:repeats) }
-  if not attribution.earns(record, journey, order) { return :removed_by(:direct) }
+  if not attribution.starts_visit(record, journey, order, policy) { return :removed_by(:reloads) }
+  if not attribution.is_recent(record, journey, order, policy) { return :removed_by(:windows) }
+  if not attribution.qualifies(record, journey, order, policy) { return :removed_by(:repeats) }
+  if not attribution.earns(record, journey, order, policy) { return :removed_by(:direct) }
   :shares_sale
 }
 
@@ -232,15 +249,15 @@ proof fn duplicates_are_adjacent(records: [Visit], at: Size) {
 }
 
 // Returns the fate of each of the journey's records.
-pub fn fates(journey: Journey, order: Order) -> List<Fate> {
+pub fn fates(journey: Journey, order: Order, policy: Policy) -> List<Fate> {
   claim result.size == journey.records.size
   claim every at, record in journey.records {
-    result[at] == fate_of(record, journey.records[..at], journey, order)
+    result[at] == fate_of(record, journey.records[..at], journey, order, policy)
   }
 
   // A visit is said to share the sale exactly if it has a credit, and then by just one record.
   claim every visit: Visit {
-    attribution.credits(journey, order).any(credit => credit.visit == visit)
+    attribution.credits(journey, order, policy).any(credit => credit.visit == visit)
       == any at, fate in result { fate == :shares_sale and journey.records[at] == visit }
   }
 
@@ -248,7 +265,7 @@ pub fn fates(journey: Journey, order: Order) -> List<Fate> {
     fate != :shares_sale or not journey.records[..at].has(journey.records[at])
   }
 
-  visits = attribution.shortlist(journey, order)
+  visits = attribution.shortlist(journey, order, policy)
   merged = Set.of(visits.merged)
   recent = Set.of(visits.recent)
   unspent = Set.of(visits.unspent)
@@ -265,14 +282,14 @@ pub fn fates(journey: Journey, order: Order) -> List<Fate> {
   })
 
   prove every at, record in journey.records {
-    all[at] == fate_of(record, journey.records[..at], journey, order)
+    all[at] == fate_of(record, journey.records[..at], journey, order, policy)
   } by {
     duplicates_are_adjacent(journey.records, at)
   }
 
   prove every visit: Visit {
     journey.records.find(visit) is not some(at)
-      or (all[at] == :shares_sale) == attribution.earns(visit, journey, order)
+      or (all[at] == :shares_sale) == attribution.earns(visit, journey, order, policy)
   }
 
   all

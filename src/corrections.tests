@@ -1,5 +1,6 @@
 import time { Timestamp }
 import ./journey_file
+import ./policies { defaults }
 
 const example: [u8] = embed "../examples/journeys.csv"
 
@@ -15,12 +16,12 @@ fn example_order(id: Str) -> (Journey, Order) {
 
 fn example_stages(id: Str) -> [Tally; stage_count] {
   (journey, order) = example_order(id)
-  stages(journey, order)
+  stages(journey, order, defaults)
 }
 
 fn example_fates(id: Str) -> List<Fate> {
   (journey, order) = example_order(id)
-  fates(journey, order)
+  fates(journey, order, defaults)
 }
 
 fn corrections_to(id: Str) -> List<Correction> {
@@ -42,7 +43,7 @@ test "each of the example's orders is changed by the corrections that it was wri
 
 test "a sale with no visit is unattributed at every stage" {
   order = Order { time: Timestamp.from_nanos(0), id: "A", value: 5 }
-  for stage in stages(Journey.new("ann", [], [order]), order) {
+  for stage in stages(Journey.new("ann", [], [order]), order, defaults) {
     expect stage.size == 1 and stage[:unattributed] == 5
   }
 }
@@ -67,7 +68,7 @@ test "the real old routine is explained for any value" (value: Amount, count: u8
   order = Order { time: Timestamp.from_nanos(0), id: "A", value }
   records =
     List.filled_by(count, at => Visit { time: order.time, campaign: "{at}", channel: :email })
-  _ = stages(Journey.new("ann", records, [order]), order)
+  _ = stages(Journey.new("ann", records, [order]), order, defaults)
 }
 
 test "each record's fate names the first correction that removed it" {

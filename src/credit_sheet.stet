@@ -2,14 +2,15 @@
 import csv
 import ./attribution
 import ./journeys { Journey }
+import ./policies { Policy }
 
-pub fn write<E>(all: [Journey], add: fn([u8]) fails E) {
+pub fn write<E>(all: [Journey], policy: Policy, add: fn([u8]) fails E) {
   var sheet = csv.Writer.for_people(',', line_ending: :lf)
   sheet.write_row(["customer", "order", "visited", "channel", "campaign", "credit"])
   add(sheet.take_text())
   for journey in all {
     for order in journey.orders {
-      for credit in attribution.credits(journey, order) {
+      for credit in attribution.credits(journey, order, policy) {
         visited = credit.visit.map(visit => "{visit.time}") else ""
         channel = credit.visit?.channel.name else ""
         campaign = credit.earner().label()

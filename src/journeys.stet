@@ -2,17 +2,7 @@
 import time { Timestamp }
 import ./money { Amount }
 
-const day = 24h
-
-// A channel's window is how long before a purchase one of its visits can still earn credit.
-pub table Channel | window: Duration {
-  search          | day * 30
-  affiliate       | day * 30
-  email           | day * 14
-  social          | day * 7
-  display         | day
-  direct          | day
-}
+pub type Channel = search | affiliate | email | social | display | direct
 
 // Whether `later` is at most `limit` after `earlier`, to the nanosecond.
 pub fn is_within(limit: Duration, earlier: Timestamp, later: Timestamp) -> Bool {

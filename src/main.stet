@@ -8,6 +8,7 @@ import ./credit_sheet
 import ./invent
 import ./journey_file
 import ./journeys { Journey }
+import ./policies { Policy }
 import ./report
 
 // Divides each sale among the visits that led to it. FILE is a CSV of journeys, or - for standard
@@ -41,10 +42,10 @@ fn read_journeys(file: cli.FileOrDash) -> List<Journey> {
   journey_file.parse(text) catch e { fail Failure { exit_code: 1, message: "{e}" } }
 }
 
-fn explain(all: [Journey], id: Str) -> Text {
+fn explain(all: [Journey], id: Str, policy: Policy) -> Text {
   for journey in all {
     if journey.orders.first_where(order => order.id == id) is some(order) {
-      return report.one_order(journey, order)
+      return report.one_order(journey, order, policy)
     }
   }
 
@@ -57,9 +58,9 @@ fn run(command: Command, add: fn([u8]) fails io.Error) {
       add(journey_file.header())
       for number in 1..=customers { add(journey_file.rows(invent.journey(seed, number))) }
     }
-    :compare(file) => add(report.campaigns(Comparison.of(read_journeys(file))))
-    :explain(file, id) => add(explain(read_journeys(file), id))
-    :split(file) => credit_sheet.write(read_journeys(file), add)
+    :compare(file) => add(report.campaigns(Comparison.of(read_journeys(file), policies.defaults)))
+    :explain(file, id) => add(explain(read_journeys(file), id, policies.defaults))
+    :split(file) => credit_sheet.write(read_journeys(file), policies.defaults, add)
   }
 }
 

@@ -6,6 +6,7 @@ import ./corrections { Cause, Correction, Fate }
 import ./journeys { Journey, Order }
 import ./labels
 import ./money { Money }
+import ./policies { Policy }
 import ./shares { Earner }
 
 pub fn campaigns(comparison: Comparison) -> Text {
@@ -17,21 +18,24 @@ pub fn campaigns(comparison: Comparison) -> Text {
 }
 
 // Shows what became of each of the customer's records, and then the order's own changes.
-pub fn one_order(journey: Journey, order: Order) -> Text {
-  var comparison = Comparison.new()
+pub fn one_order(journey: Journey, order: Order, policy: Policy) -> Text {
+  var comparison = Comparison.new(policy)
   comparison.add(journey, order)
   worth = amount(order.value)
   summary = printf.replace_control_chars(
     "Order {order.id}, worth {worth}, was placed by {journey.customer} at {order.time}."
   )
-  [summary + "\n", records(journey, order), by_cause(comparison), by_correction(comparison)].join(
-    "\n"
-  )
+  [
+    summary + "\n",
+    records(journey, order, policy),
+    by_cause(comparison),
+    by_correction(comparison),
+  ].join("\n")
 }
 
-fn records(journey: Journey, order: Order) -> Text {
+fn records(journey: Journey, order: Order, policy: Policy) -> Text {
   var rows: List<List<Text>> = [["Visited", "Channel", "Campaign", "Under the new rules"]]
-  for at, fate in corrections.fates(journey, order) {
+  for at, fate in corrections.fates(journey, order, policy) {
     record = journey.records[at]
     rows.push(["{record.time}", record.channel.name, record.campaign, describe(fate)])
   }

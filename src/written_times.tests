@@ -2,6 +2,7 @@
 // written.
 import ./attribution
 import ./journey_file
+import ./policies { defaults }
 
 // These are around the leap second that ended 2016, and a day before it.
 table Second | clock: Str            | zone: Str | number: Int {
@@ -34,7 +35,7 @@ test "a visit earns exactly if its written time is in the window up to the purch
     return
   }
 
-  credits = attribution.credits(all[0], all[0].orders[0])
+  credits = attribution.credits(all[0], all[0].orders[0], defaults)
   age = bought.picoseconds() - came.picoseconds()
   expect (credits[0].visit is not none) == (0 <= age <= 86_400 * 1_000_000_000_000)
   expect came.is_allowed() and bought.is_allowed()

@@ -1,0 +1,28 @@
+// The numbers in the new rules, which the team may choose.
+import time { Timestamp }
+import ./journeys { Channel, Visit, is_within }
+
+pub const day = 24h
+
+pub data Policy {
+  // How long before a purchase one of a channel's visits can still earn credit.
+  windows: Map<Channel, Duration>,
+  reload_gap: Duration,
+}
+
+pub const defaults = Policy {
+  windows: Map.of_pairs([
+    (Channel.search, day * 30),
+    (Channel.affiliate, day * 30),
+    (Channel.email, day * 14),
+    (Channel.social, day * 7),
+    (Channel.display, day),
+    (Channel.direct, day),
+  ]),
+  reload_gap: 30m,
+}
+
+// Only the policy's own channels have a window, and journeys with any other are refused.
+pub fn Policy.is_in_window(self, visit: Visit, purchased: Timestamp) -> Bool {
+  @windows.get(visit.channel) is some(window) and is_within(window, visit.time, purchased)
+}
