@@ -9,6 +9,7 @@ import ./invent
 import ./journey_file
 import ./journeys { Journey }
 import ./policies { Policy }
+import ./policy_file
 import ./report
 
 // Divides each sale among the visits that led to it. FILE is a CSV of journeys, or - for standard
@@ -17,27 +18,39 @@ data Options { command: Command }
 
 type Command =
   | invent(Invention)  // print made-up journeys as CSV
-  | compare(file: cli.FileOrDash)  // explain each campaign's change from the old routine
-  | explain(file: cli.FileOrDash, order: Text)  // show what happened to one order
-  | split(file: cli.FileOrDash)  // print each order's new credits as CSV
+  | compare(file: cli.FileOrDash, Rules)  // explain each campaign's change from the old routine
+  | explain(file: cli.FileOrDash, order: Text, Rules)  // show what happened to one order
+  | split(file: cli.FileOrDash, Rules)  // print each order's new credits as CSV
 
 data Invention {
   customers: Count = 1000,  // how many customers to make up
   seed: Int = 1,            // the same seed gives the same journeys
 }
 
+data Rules {
+  policy: cli.File?,  // a text file of the team's own channels, windows, reload gap and shares
+}
+
 type Count = Int where it >= 0
 
 Options is cli.Cli { command as "COMMAND" }
 Invention is cli.Cli { customers as "--customers N", seed as "--seed N" }
+Rules is cli.Cli { policy as "--policy POLICY" }
 
 type Failure { exit_code: u8, message: Text }
 
-fn read_journeys(file: cli.FileOrDash) -> List<Journey> {
-  bytes = io.reader_or_stdin(file.path()).read_all() catch e {
-    fail Failure { exit_code: 2, message: "{e}" }
-  }
+fn read_bytes(path: Path?) -> List<u8> {
+  io.reader_or_stdin(path).read_all() catch e { fail Failure { exit_code: 2, message: "{e}" } }
+}
 
+fn read_policy(rules: Rules) -> Policy {
+  file = rules.policy else return policies.defaults
+  bytes = read_bytes(file.path())
+  policy_file.parse(bytes) catch e { fail Failure { exit_code: 1, message: "{e}" } }
+}
+
+fn read_journeys(file: cli.FileOrDash) -> List<Journey> {
+  bytes = read_bytes(file.path())
   text = bytes.utf8() else fail Failure { exit_code: 1, message: "the file isn't UTF-8" }
   journey_file.parse(text) catch e { fail Failure { exit_code: 1, message: "{e}" } }
 }
@@ -58,9 +71,18 @@ fn run(command: Command, add: fn([u8]) fails io.Error) {
       add(journey_file.header())
       for number in 1..=customers { add(journey_file.rows(invent.journey(seed, number))) }
     }
-    :compare(file) => add(report.campaigns(Comparison.of(read_journeys(file), policies.defaults)))
-    :explain(file, id) => add(explain(read_journeys(file), id, policies.defaults))
-    :split(file) => credit_sheet.write(read_journeys(file), policies.defaults, add)
+    :compare(file, rules) => {
+      policy = read_policy(rules)
+      add(report.campaigns(Comparison.of(read_journeys(file), policy)))
+    }
+    :explain(file, id, rules) => {
+      policy = read_policy(rules)
+      add(explain(read_journeys(file), id, policy))
+    }
+    :split(file, rules) => {
+      policy = read_policy(rules)
+      credit_sheet.write(read_journeys(file), policy, add)
+    }
   }
 }
 

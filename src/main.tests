@@ -1,5 +1,5 @@
 // These tests run the real main on a simulated machine.
-import server/scenarios { CommandResult, run_command, start_command }
+import server/scenarios { CommandResult, run_command, start_command, write_file }
 import ./legacy { Legacy }
 
 const example: [u8] = embed "../examples/journeys.csv"
@@ -258,5 +258,43 @@ test "a reader that goes away ends the tool with 141" with scenarios {
     process = start_command("split example.csv")
     process.close_output()
     expect process.wait_for_exit(1m) == 141
+  })
+}
+
+// Runs a command with this policy, and these rows on standard input.
+fn run_under(policy: Str, command: Str, rows: Str) -> CommandResult {
+  var result = CommandResult {}
+  with_tool(() => {
+    write_file("team.txt", policy)
+    result = run_command("{command} --policy team.txt", input: header + rows)
+  })
+
+  result
+}
+
+test "each command follows the policy's windows and reload gap" with scenarios {
+  policy = "advertising email 1h\nreload 0m\n"
+  rows = """
+    ann,2026-03-01T08:59:59Z,email,newsletter,,
+    ann,2026-03-01T09:00:00Z,email,newsletter,,
+    ann,2026-03-01T09:00:00Z,email,newsletter,,
+    ann,2026-03-01T10:00:00Z,,,A,10
+    """
+  expect run_under(policy, "split -", rows).stdout.lines()[1..]
+    == ["ann,A,2026-03-01T09:00:00Z,email,newsletter,10.00"]
+  expect not run_under(policy, "compare -", rows).stdout.contains("(unattributed)")
+  expect run_under(policy, "explain - A", rows).stdout.lines()[3..6].map(line => line[43..]) == [
+    "nothing: a visit expires after its channel's window",
+    "shares the sale",
+    "nothing: a record that was logged twice counts once",
+  ]
+}
+
+test "a policy that can't be used is refused, and nothing is printed" with scenarios {
+  command = each("split -", "compare -", "explain - A")
+  expect run_under("\nreload\n", command, "a bad row")
+    == refused(1, "policy line 2: reload needs just a length, as in: reload 30m")
+  with_tool(() => {
+    expect run_command("{command} --policy x") == refused(2, "\"x\": no such file or folder")
   })
 }

@@ -1,0 +1,81 @@
+// The text file in which the team sets its policy, with a line for each channel or setting.
+import ./journeys { Channel }
+import ./policies { Policy, day }
+
+pub table Problem  | message: Str {
+  unknown_line     | "a line should start with advertising, unpaid or reload"
+  bad_channel_line | "a channel needs just a name and a length, as in: advertising sms 2d"
+  bad_reload_line  | "reload needs just a length, as in: reload 30m"
+  unknown_channel  | "there's no such channel"
+  changed_kind     | "the six built-in channels keep their kinds, and only direct is unpaid"
+  bad_length       | "a length should be a whole number and m, h or d, from zero to 3650 days"
+  repeated_channel | "an earlier line has the same channel"
+  repeated_setting | "an earlier line has the same setting"
+}
+
+pub data BadLine { line: Size, problem: Problem }
+
+BadLine is Shown {
+  fn text(self) -> Text { "policy line {@line}: {@problem.message}" }
+}
+
+const blanks = ascii_set(" \t")
+const max_length = day * 3650
+
+table Unit | length: Duration {
+  d        | day
+  h        | 1h
+  m        | 1m
+}
+
+fn read_length(word: Str) -> Duration {
+  unit = Unit.all.first_where(each => word.ends_with(each.name)) else fail Problem.bad_length
+  digits = word.trim_suffix(unit.name)
+  count = digits.parse_digits_max(10, max_length / unit.length) else fail Problem.bad_length
+  unit.length * count
+}
+
+fn read_channel(name: Str, is_unpaid: Bool) -> Channel {
+  channel = Channel.from_name(name) else fail Problem.unknown_channel
+  if is_unpaid != (channel == :direct) { fail Problem.changed_kind }
+  channel
+}
+
+// What has been read so far. The names are kept apart, since a channel may be called "reload".
+type Gathered {
+  policy: Policy = policies.defaults,
+  channel_names: Set<Text> = Set(),
+  setting_names: Set<Text> = Set(),
+}
+
+fn Gathered.add(edit self, keyword: Str, values: [Str]) {
+  if @setting_names.has(keyword) { fail Problem.repeated_setting }
+  match keyword {
+    "advertising" | "unpaid" => {
+      [name, length] = values else fail Problem.bad_channel_line
+      if @channel_names.has(name) { fail Problem.repeated_channel }
+      channel = read_channel(name, is_unpaid: keyword == "unpaid")
+      @policy.windows[channel] = read_length(length)
+      @channel_names.add(name)
+    }
+    "reload" => {
+      [length] = values else fail Problem.bad_reload_line
+      @policy.reload_gap = read_length(length)
+      @setting_names.add(keyword)
+    }
+    else => fail Problem.unknown_line
+  }
+}
+
+// Bytes that aren't UTF-8 do no harm in a comment, and make any other line a bad one.
+pub fn parse(bytes: [u8]) -> Policy {
+  var gathered = Gathered {}
+  text = bytes.utf8_lossy()
+  for at, line in text.lines() {
+    words = line.split_in(blanks).filter(word => not word.is_empty())
+    if words.is_empty() or words[0].starts_with("#") { continue }
+    gathered.add(words[0], words[1..]) catch problem { fail BadLine { line: at + 1, problem } }
+  }
+
+  gathered.policy
+}

@@ -1,0 +1,66 @@
+import ./policies { defaults }
+
+test "whatever isn't mentioned keeps its default" {
+  expect parse("") == defaults
+
+  var expected = Policy { ..defaults, reload_gap: 5m }
+  expected.windows[:email] = 72h
+  expected.windows[:direct] = 2h
+  expect parse("unpaid direct 2h\nreload 5m\nadvertising email 3d") == expected
+}
+
+test "spaces, blank lines, comments, Windows line endings and a byte-order mark are ignored" {
+  text = "\u{feff}\t reload \t5m  \r\n\r\n \t\r\n  #reload 6m\r\n# \u{a0}\r\n"
+  expect parse(text) == parse("reload 5m")
+  expect parse(concat(["# caf", [0xe9], "\nreload 5m"])) == parse("reload 5m")
+}
+
+test "a length is from zero to 3650 days, in any unit" {
+  for word in ["0m", "0h", "000d"] { expect parse("reload {word}").reload_gap == 0s }
+  for word in ["5256000m", "87600h", "3650d", "03650d"] {
+    expect parse("reload {word}").reload_gap == 87_600h
+  }
+
+  too_long = ["5256001m", "87601h", "3651d", "9223372036854775807d", "18446744073709551617m"]
+  for word in too_long[..]
+      + ["0", "d", "5s", "5M", "5dd", "1h5m", "1.5h", "+5m", "-0m", "1_0m", "５m"] {
+    expect parse("reload {word}") fails BadLine { line: 1, problem: :bad_length }
+  }
+}
+
+test "the first bad line is refused with its number" {
+  cases: List<(Text, Problem)> = [
+    ("window email 3d", :unknown_line),
+    ("Reload 5m", :unknown_line),
+    ("reload\u{a0}5m", :unknown_line),
+    ("\u{feff}reload 5m", :unknown_line),
+    ("advertising search", :bad_channel_line),
+    ("unpaid direct 1 d", :bad_channel_line),
+    ("reload", :bad_reload_line),
+    ("reload 5m # shorter", :bad_reload_line),
+    ("advertising Search 1d", :unknown_channel),
+    ("unpaid search 1d", :changed_kind),
+    ("advertising direct 1d", :changed_kind),
+    ("advertising search soon", :bad_length),
+    ("advertising email 3d", :repeated_channel),
+  ]
+  for (row, problem) in cases {
+    _ = parse("# Ours\n\nadvertising email 3d\n{row}\nnonsense\n") catch bad {
+      expect bad == BadLine { line: 4, problem }
+      continue
+    }
+
+    panic("{row} was accepted")
+  }
+}
+
+test "a setting can't be given twice, even with its default" {
+  expect parse("reload 30m\nreload 30m") fails BadLine { line: 2, problem: :repeated_setting }
+}
+
+test "a damaged policy is read or refused, and never panics" (position: u16, new_byte: u8?) {
+  var input = concat(["# Ours\nadvertising email 3650d\nunpaid direct 1h\nreload 5m\n"])
+  index = Int(position) % input.size
+  if new_byte is some(byte) { input[index] = byte } else { input.truncate(index) }
+  _ = parse(input) catch _ {}
+}
