@@ -109,49 +109,47 @@ fn apply_rules(
   Shortlist { logged, distinct, merged, recent, unspent, earning }
 }
 
-// The records since the previous purchase, and those that they could be reloads of.
-fn records_between(
-  records: [Visit],
-  previous: Timestamp?,
-  purchased: Timestamp,
-  policy: Policy,
-) -> [Visit] {
-  proved require records.sorted((a, b) => a.is_before(b))
-  claim result.sorted((a, b) => a.is_before(b))
+// A customer's visits, which are the same whichever order is being split.
+pub fn merged_visits(journey: Journey, policy: Policy) -> List<Visit> {
+  claim is_in_order(result)
   claim every visit: Visit {
     result.has(visit)
-      == (records.has(visit)
-        and visit.time <= purchased
-        and (previous is not some(time) or is_within(policy.reload_gap, visit.time, time)))
+      == (journey.records.has(visit)
+        and not merging.is_reload(visit, journey.records, policy.reload_gap))
   }
 
-  logged = records[..records.partition_point(record => record.time <= purchased)]
-  start = logged.partition_point(
-    record => previous is some(time) and not is_within(policy.reload_gap, record.time, time)
-  )
-  logged[start..]
+  merging.without_reloads(merging.without_duplicates(journey.records), policy.reload_gap)
 }
 
-// Gives the shortlist's answer, without going through the customer's whole history for each order.
-fn earning_visits(journey: Journey, order: Order, policy: Policy) -> List<Visit> {
+fn visits_between(visits: [Visit], previous: Timestamp?, purchased: Timestamp) -> [Visit] {
+  proved require is_in_order(visits)
   claim is_in_order(result)
-  claim every visit: Visit { result.has(visit) == earns(visit, journey, order, policy) }
+  claim every visit: Visit {
+    result.has(visit)
+      == (visits.has(visit)
+        and visit.time <= purchased
+        and (previous is not some(time) or visit.time > time))
+  }
+
+  earlier = visits[..visits.partition_point(visit => visit.time <= purchased)]
+  earlier[earlier.partition_point(visit => previous is some(time) and visit.time <= time)..]
+}
+
+// Gives the same answer as `credits`, without going through the customer's whole history for each
+// order, however long the reload gap is.
+pub fn credits_among(
+  merged: [Visit],
+  journey: Journey,
+  order: Order,
+  policy: Policy,
+) -> List<Credit> {
+  proved require merged == merged_visits(journey, policy)
+  claim result == credits(journey, order, policy)
 
   previous = previous_purchase(journey.orders, order.time)
-  nearby = records_between(journey.records, previous, order.time, policy)
-  visits = apply_rules(nearby, previous, order.time, policy)
-  prove every visit: Visit {
-    if visit.time <= order.time and (previous is not some(time) or visit.time > time) {
-      merging.is_reload(visit, nearby, policy.reload_gap)
-        == merging.is_reload(visit, journey.records, policy.reload_gap)
-    }
-  }
-
-  prove every visit: Visit {
-    visits.unspent.has(visit) == qualifies(visit, journey, order, policy)
-  }
-
-  visits.earning
+  unspent = visits_between(merged, previous, order.time)
+    .filter(visit => policy.is_in_window(visit, order.time))
+  shares.split(order.value, preferring_advertising(unspent))
 }
 
 // The rules again, for one record and with no lists. Each adds one rule to the one above it.
@@ -219,7 +217,7 @@ pub fn credits(journey: Journey, order: Order, policy: Policy) -> List<Credit> {
     shares.is_fair_share(credit.amount.units, order.value.units, at, result.size)
   }
 
-  shares.split(order.value, earning_visits(journey, order, policy))
+  shares.split(order.value, shortlist(journey, order, policy).earning)
 }
 
 // Only the set of records matters, so neither duplicating nor reordering them changes anything.
@@ -252,8 +250,8 @@ pub proof fn duplicates_change_nothing(
   }
 
   same_members_sorted(
-    earning_visits(a, order, policy),
-    earning_visits(b, order, policy),
+    shortlist(a, order, policy).earning,
+    shortlist(b, order, policy).earning,
     (x, y) => x.is_before(y),
   )
 }

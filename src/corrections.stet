@@ -219,7 +219,7 @@ pub fn stages(journey: Journey, order: Order, policy: Policy) -> [Tally; stage_c
     split(order.value, visits.merged),
     split(order.value, visits.recent),
     split(order.value, visits.unspent),
-    tally(attribution.credits(journey, order, policy)),
+    split(order.value, visits.earning),
   ]
 }
 

@@ -9,8 +9,9 @@ pub fn write<E>(all: [Journey], policy: Policy, add: fn([u8]) fails E) {
   sheet.write_row(["customer", "order", "visited", "channel", "campaign", "credit"])
   add(sheet.take_text())
   for journey in all {
+    merged = attribution.merged_visits(journey, policy)
     for order in journey.orders {
-      for credit in attribution.credits(journey, order, policy) {
+      for credit in attribution.credits_among(merged, journey, order, policy) {
         visited = credit.visit.map(visit => "{visit.time}") else ""
         channel = credit.visit?.channel.name else ""
         campaign = credit.earner().label()

@@ -20,9 +20,11 @@ write_journeys() {
 }
 
 expect_rows() {
-  timeout 60 "$PROGRAM" split journeys.csv > credits.csv
+  timeout 60 "$PROGRAM" split --policy policy.txt journeys.csv > credits.csv
   test "$(tail -n +2 credits.csv | wc -l)" -eq "$1"
 }
+
+: > policy.txt
 
 # One customer. With a single campaign, all the records are reloads of one visit.
 write_journeys 1 50 among; expect_rows 300000
@@ -35,3 +37,7 @@ timeout 60 "$PROGRAM" explain journeys.csv A9 > report
 # of a customer's records for each order.
 write_journeys 30000 100000 among; expect_rows 300000
 timeout 60 "$PROGRAM" compare journeys.csv > report
+
+# With the longest reload gap, any of a customer's records could be a reload of the very first.
+echo 'reload 3650d' > policy.txt
+write_journeys 1 50 among; expect_rows 30045
