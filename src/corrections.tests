@@ -5,7 +5,7 @@ import ./policies { defaults }
 const example: [u8] = embed "../examples/journeys.csv"
 
 fn example_order(id: Str) -> (Journey, Order) {
-  for journey in journey_file.parse(example.utf8_lossy()) {
+  for journey in journey_file.parse(example.utf8_lossy(), defaults) {
     if journey.orders.first_where(order => order.id == id) is some(order) {
       return (journey, order)
     }

@@ -13,7 +13,7 @@ pub fn write<E>(all: [Journey], policy: Policy, add: fn([u8]) fails E) {
     for order in journey.orders {
       for credit in attribution.credits_among(merged, journey, order, policy) {
         visited = credit.visit.map(visit => "{visit.time}") else ""
-        channel = credit.visit?.channel.name else ""
+        channel = credit.visit?.channel.name() else ""
         campaign = credit.earner().label()
         sheet.write_row([journey.customer, order.id, visited, channel, campaign, "{credit.amount}"])
       }

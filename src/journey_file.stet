@@ -4,6 +4,7 @@ import time { Timestamp }
 import unicode
 import ./journeys { Channel, Journey, Order, Visit }
 import ./money { Amount, Money }
+import ./policies { Policy }
 import ./shares { Earner }
 
 type Column = customer | time | channel | campaign | order | value
@@ -11,25 +12,38 @@ type Column = customer | time | channel | campaign | order | value
 // A visit fills in channel and campaign, and an order fills in order and value.
 data Row { customer: Str, time: Str, channel: Str, campaign: Str, order: Str, value: Str }
 
-pub table Problem     | message: Str {
-  no_customer         | "the customer is missing"
-  bad_time            | "the time should look like 2026-03-01T09:30:00Z, or end in an offset"
-  inexact_time        | "the time can't be finer than a nanosecond, or in a leap second"
-  not_one_kind        | "a row needs either a channel, or an order and a value, but not both"
-  unknown_channel     | "the channel should be one of {Channel.all.map(each => each.name).join(", ")}"
-  no_campaign         | "the campaign is missing"
-  direct_has_campaign | "a direct arrival can't have a campaign"
-  reserved_campaign   | "a campaign can't be called (direct) or (unattributed)"
-  bad_value           | "the value should be a whole number of cents, from 0.00 up, such as 12.50"
-  repeated_order      | "an earlier row has the same order"
-  too_much_money      | "the orders add up to more than {money.max_amount.text().with_commas()}"
+pub type Problem =
+  | no_customer
+  | bad_time
+  | inexact_time
+  | not_one_kind
+  | unknown_channel(known: List<Text>)
+  | no_campaign
+  | direct_has_campaign
+  | reserved_campaign
+  | bad_value
+  | repeated_order
+  | too_much_money
+
+table message(problem: Problem) -> Text {
+  :no_customer            => "the customer is missing"
+  :bad_time               => "the time should look like 2026-03-01T09:30:00Z, or end in an offset"
+  :inexact_time           => "the time can't be finer than a nanosecond, or in a leap second"
+  :not_one_kind           => "a row needs either a channel, or an order and a value, but not both"
+  :unknown_channel(known) => "the channel should be one of {known.join(", ")}"
+  :no_campaign            => "the campaign is missing"
+  :direct_has_campaign    => "a direct arrival can't have a campaign"
+  :reserved_campaign      => "a campaign can't be called (direct) or (unattributed)"
+  :bad_value              => "the value should be a whole number of cents, from 0.00 up, such as 12.50"
+  :repeated_order         => "an earlier row has the same order"
+  :too_much_money         => "the orders add up to more than {money.max_amount.text().with_commas()}"
 }
 
 pub data BadRow { line: Size, problem: Problem }
 pub data MissingColumn { name: Text }
 
 BadRow is Shown {
-  fn text(self) -> Text { "line {@line}: {@problem.message}" }
+  fn text(self) -> Text { "line {@line}: {message(@problem)}" }
 }
 
 MissingColumn is Shown {
@@ -40,11 +54,18 @@ const decimal_digits = ascii_set("0123456789")
 
 type Event = visit(Visit) | order(Order)
 
-fn Row.event(self) -> Event {
+// The names that a policy gives a meaning to.
+type Names { channels: Map<Text, Channel> }
+
+fn Names.of(policy: Policy) -> Names {
+  Names { channels: Map.of(policy.channels(), channel => ("{channel.name()}", channel)) }
+}
+
+fn Row.event(self, names: Names) -> Event {
   if @customer.is_empty() { fail Problem.no_customer }
   time = read_time(@time)
   if not @channel.is_empty() {
-    channel = Channel.from_name(@channel) else fail Problem.unknown_channel
+    channel = names.channels.get(@channel) else fail Problem.unknown_channel(names.channels.keys())
     if not @order.is_empty() or not @value.is_empty() { fail Problem.not_one_kind }
     check_campaign(@campaign, channel)
     return :visit(Visit { time, campaign: @campaign, channel })
@@ -83,9 +104,9 @@ type Gathered {
   sales: Amount = 0,
 }
 
-fn Gathered.add(edit self, row: Row) {
+fn Gathered.add(edit self, row: Row, names: Names) {
   edit customer = @customers.get_or_insert(row.customer, Customer {})
-  match row.event() {
+  match row.event(names) {
     :visit(record) => customer.records.push(record)
     :order(order) => {
       if @order_ids.has(order.id) { fail Problem.repeated_order }
@@ -138,13 +159,14 @@ fn next_row(edit reader: csv.Reader) -> Bool {
 
 // Returns the journeys in order of customer. One bad row spoils the whole file, since leaving it
 // out would move credit without anyone noticing.
-pub fn parse(text: Str) -> List<Journey> {
+pub fn parse(text: Str, policy: Policy) -> List<Journey> {
   strict = csv.repair(text, ',', csv.Leniency { trim_around_quotes: true })
   var reader = csv.reader(strict, ','), gathered = Gathered {}
   layout = Layout.of(if next_row(edit reader) { reader.row } else { [] }, reader.line)
+  names = Names.of(policy)
   while next_row(edit reader) {
     row = layout.read(reader.row, reader.line)
-    gathered.add(row) catch problem { fail BadRow { line: reader.line, problem } }
+    gathered.add(row, names) catch problem { fail BadRow { line: reader.line, problem } }
   }
 
   var all = gathered.customers.map((name, rows) => Journey.new(name, rows.records, rows.orders))
@@ -158,7 +180,7 @@ pub fn header() -> Text { Column.all.map(column => column.name).join(",") + "\n"
 pub fn rows(journey: Journey) -> Text {
   var timed = List<(Timestamp, List<Text>)>()
   for record in journey.records {
-    timed.push((record.time, [record.channel.name, record.campaign, "", ""]))
+    timed.push((record.time, [record.channel.name(), record.campaign, "", ""]))
   }
 
   for order in journey.orders {

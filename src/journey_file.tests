@@ -1,9 +1,12 @@
 import ./invent
+import ./policies { defaults }
 
 const noon = "2026-03-01T12:00:00Z"
 
+fn read_file(text: Str) -> List<Journey> { parse(text, defaults) }
+
 test "rows are gathered by customer, and put in order of time" {
-  all = parse(
+  all = read_file(
     header() + """
       bob,2026-03-02T00:00:00Z,,,B1,5
       ann,2026-03-01T12:00:00Z,direct,,,
@@ -17,16 +20,16 @@ test "rows are gathered by customer, and put in order of time" {
 }
 
 test "columns are found by name, and others are ignored" {
-  all = parse(
+  all = read_file(
     "\u{feff}Value,Order,note,Campaign,Channel,Time,Customer\r\n1.50,A,x,,,{noon},ann\r\n"
   )
   expect all[0].orders[0].value == 1.50
 }
 
 test "a no-break space after a name doesn't make another customer, campaign or order" {
-  all = parse("{header()}ann,{noon},email,spring\u{a0},,\nann\u{a0},{noon},,,A,1\n")
+  all = read_file("{header()}ann,{noon},email,spring\u{a0},,\nann\u{a0},{noon},,,A,1\n")
   expect all.size == 1 and all[0].records[0].campaign == "spring"
-  expect parse("{header()}ann,{noon},,,A,1\nann,{noon},,,A\u{a0},1\n") fails BadRow {
+  expect read_file("{header()}ann,{noon},,,A,1\nann,{noon},,,A\u{a0},1\n") fails BadRow {
     line: 3,
     problem: :repeated_order,
   }
@@ -38,19 +41,19 @@ test "a blank row, spaces around quotes or two other columns of one name spoil n
     "{header()}ann, {noon}, , , \"A\" , 1\n",
     "note,Note,{header()}x,y,ann,{noon},,,A,1\n",
   ]
-  expect parse(files[each(0..3)]) == parse("{header()}ann,{noon},,,A,1\n")
+  expect read_file(files[each(0..3)]) == read_file("{header()}ann,{noon},,,A,1\n")
 }
 
 test "names are case-sensitive" {
-  all = parse("{header()}ann,{noon},email,Spring,,\nann,{noon},,,a,1\nAnn,{noon},,,A,1\n")
+  all = read_file("{header()}ann,{noon},email,Spring,,\nann,{noon},,,a,1\nAnn,{noon},,,A,1\n")
   expect all.map(journey => journey.customer) == ["Ann", "ann"]
   expect all[1].records.map(record => record.campaign) == ["Spring"]
 }
 
 test "every column is needed, even with no rows" {
-  expect parse(header()).is_empty()
-  expect parse("") fails MissingColumn { name: "customer" }
-  expect parse("customer,time,channel,campaign,order\n") fails MissingColumn { name: "value" }
+  expect read_file(header()).is_empty()
+  expect read_file("") fails MissingColumn { name: "customer" }
+  expect read_file("customer,time,channel,campaign,order\n") fails MissingColumn { name: "value" }
 }
 
 test "a bad row is refused with its line" {
@@ -61,7 +64,10 @@ test "a bad row is refused with its line" {
     ("ann,{noon},email,spring,B,1", :not_one_kind),
     ("ann,{noon},email,spring,,1", :not_one_kind),
     ("ann,{noon},,spring,B,1", :not_one_kind),
-    ("ann,{noon},radio,spring,,", :unknown_channel),
+    (
+      "ann,{noon},radio,spring,,",
+      :unknown_channel(["search", "affiliate", "email", "social", "display", "direct"]),
+    ),
     ("ann,{noon},email,,,", :no_campaign),
     ("ann,{noon},direct,spring,,", :direct_has_campaign),
     ("ann,{noon},email,(direct),,", :reserved_campaign),
@@ -74,7 +80,7 @@ test "a bad row is refused with its line" {
     ("ann,{noon},,,B,2000000000000000", :too_much_money),
   ]
   for (row, expected) in cases {
-    _ = parse("{header()}ann,{noon},,,A,1\n{row}\n") catch BadRow(bad) {
+    _ = read_file("{header()}ann,{noon},,,A,1\n{row}\n") catch BadRow(bad) {
       expect bad == BadRow { line: 3, problem: expected }
       continue
     }
@@ -87,13 +93,13 @@ test "a damaged file is read or refused, and never panics" (position: u16, new_b
   var input = concat([header(), "ann,{noon},email,\"spring\",,\nann,{noon},,,A,12.50\n"])
   index = Int(position) % input.size
   if new_byte is some(byte) { input[index] = byte } else { input.truncate(index) }
-  _ = parse(input.utf8_lossy()) catch _ {}
+  _ = read_file(input.utf8_lossy()) catch _ {}
 }
 
 test "a made-up journey reads back as it was written" (seed: Int, number: u16) {
   journey = invent.journey(seed, number)
   is_empty = journey.records.is_empty() and journey.orders.is_empty()
-  expect parse(header() + rows(journey)) == if is_empty { [] } else { [journey] }
+  expect read_file(header() + rows(journey)) == if is_empty { [] } else { [journey] }
 }
 
 table Space | text: Str {
@@ -143,11 +149,11 @@ test "how a file is laid out never changes what's read from it" (style: FileStyl
     "ann,{noon},direct,,,",
     "ann,{noon},,,A,12.50",
   ]
-  expect parse(style.write(rows.map(row => row[..]))) == parse(rows.join("\n"))
+  expect read_file(style.write(rows.map(row => row[..]))) == read_file(rows.join("\n"))
 }
 
 test "a row of the wrong width, or a second column of a name that's needed, is refused" {
   row = each("ann,{noon},,,A,1,000.00", "ann,{noon},direct,,")
-  expect parse("{header()} \n{row}\n") fails csv.ParseError { line: 3, kind: :wrong_cell_count }
-  expect parse("Value ,{header()}") fails csv.ParseError { line: 1, kind: :duplicate_column }
+  expect read_file("{header()} \n{row}\n") fails csv.ParseError { line: 3, kind: :wrong_cell_count }
+  expect read_file("Value ,{header()}") fails csv.ParseError { line: 1, kind: :duplicate_column }
 }

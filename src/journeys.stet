@@ -2,7 +2,31 @@
 import time { Timestamp }
 import ./money { Amount }
 
-pub type Channel = search | affiliate | email | social | display | direct
+// Every record has a channel, so the name of one that a policy adds is shared and not copied.
+pub type Channel =
+  | search
+  | affiliate
+  | email
+  | social
+  | display
+  | direct
+  | advertising(Frozen<Text>)
+
+table rank_and_name(channel: Channel) -> (Int, Str) {
+  :search            => (0, "search")
+  :affiliate         => (1, "affiliate")
+  :email             => (2, "email")
+  :social            => (3, "social")
+  :display           => (4, "display")
+  :direct            => (5, "direct")
+  :advertising(name) => (6, name.value)
+}
+
+pub fn Channel.name(self) -> Str { rank_and_name(self).1 }
+
+pub fn Channel.is_before(self, other: Channel) -> Bool {
+  rank_and_name(self) < rank_and_name(other)
+}
 
 // Whether `later` is at most `limit` after `earlier`, to the nanosecond.
 pub fn is_within(limit: Duration, earlier: Timestamp, later: Timestamp) -> Bool {
@@ -26,7 +50,7 @@ pub data Visit { time: Timestamp, campaign: Text, channel: Channel }
 pub fn Visit.is_before(self, other: Visit) -> Bool {
   if @time != other.time { return @time < other.time }
   if @campaign != other.campaign { return @campaign < other.campaign }
-  Int(@channel) < Int(other.channel)
+  @channel.is_before(other.channel)
 }
 
 // Also rules out a visit that's listed twice.

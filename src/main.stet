@@ -49,10 +49,10 @@ fn read_policy(rules: Rules) -> Policy {
   policy_file.parse(bytes) catch e { fail Failure { exit_code: 1, message: "{e}" } }
 }
 
-fn read_journeys(file: cli.FileOrDash) -> List<Journey> {
+fn read_journeys(file: cli.FileOrDash, policy: Policy) -> List<Journey> {
   bytes = read_bytes(file.path())
   text = bytes.utf8() else fail Failure { exit_code: 1, message: "the file isn't UTF-8" }
-  journey_file.parse(text) catch e { fail Failure { exit_code: 1, message: "{e}" } }
+  journey_file.parse(text, policy) catch e { fail Failure { exit_code: 1, message: "{e}" } }
 }
 
 fn explain(all: [Journey], id: Str, policy: Policy) -> Text {
@@ -73,15 +73,15 @@ fn run(command: Command, add: fn([u8]) fails io.Error) {
     }
     :compare(file, rules) => {
       policy = read_policy(rules)
-      add(report.campaigns(Comparison.of(read_journeys(file), policy)))
+      add(report.campaigns(Comparison.of(read_journeys(file, policy), policy)))
     }
     :explain(file, id, rules) => {
       policy = read_policy(rules)
-      add(explain(read_journeys(file), id, policy))
+      add(explain(read_journeys(file, policy), id, policy))
     }
     :split(file, rules) => {
       policy = read_policy(rules)
-      credit_sheet.write(read_journeys(file), policy, add)
+      credit_sheet.write(read_journeys(file, policy), policy, add)
     }
   }
 }

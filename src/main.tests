@@ -298,3 +298,43 @@ test "a policy that can't be used is refused, and nothing is printed" with scena
     expect run_command("{command} --policy x") == refused(2, "\"x\": no such file or folder")
   })
 }
+
+test "a policy can add a channel, which comes after the six in a tie" with scenarios {
+  policy = "# Our own channels\nadvertising sms 48h\n\nreload 5m\n  advertising   email 3d\n"
+  rows = """
+    ann,2026-03-01T11:59:59Z,email,newsletter,,
+    ann,2026-03-01T12:00:00Z,search,shoes,,
+    ann,2026-03-02T12:00:00Z,sms,flash,,
+    ann,2026-03-04T11:00:00Z,social,spring,,
+    ann,2026-03-04T11:05:00Z,social,spring,,
+    ann,2026-03-04T11:10:01Z,social,spring,,
+    ann,2026-03-04T12:00:00Z,,,A1,100.00
+    bob,2026-03-05T09:00:00Z,sms,flash,,
+    bob,2026-03-05T09:00:00Z,display,flash,,
+    bob,2026-03-05T10:00:00Z,,,B1,10.01
+    """
+  expected = """
+    customer,order,visited,channel,campaign,credit
+    ann,A1,2026-03-01T12:00:00Z,search,shoes,40.00
+    ann,A1,2026-03-02T12:00:00Z,sms,flash,10.00
+    ann,A1,2026-03-04T11:00:00Z,social,spring,10.00
+    ann,A1,2026-03-04T11:10:01Z,social,spring,40.00
+    bob,B1,2026-03-05T09:00:00Z,display,flash,5.01
+    bob,B1,2026-03-05T09:00:00Z,sms,flash,5.00
+    """
+  expect run_under(policy, "split -", rows) == printed(expected)
+}
+
+test "a channel that the policy doesn't have is refused with those that it has" with scenarios {
+  row = "ann,2026-03-01T09:00:00Z,radio,jingle,,"
+  message = "line 2: the channel should be one of search, affiliate, email, social, display, direct"
+  expect run_under("", "split -", row) == refused(1, message)
+  expect run_under("advertising sms 1d\nadvertising app 1d", "split -", row)
+    == refused(1, "{message}, app, sms")
+}
+
+test "a second line for a channel is refused, even as another kind" with scenarios {
+  rows = "ann,2026-03-01T09:00:00Z,search,shoes,,\nann,2026-03-01T10:00:00Z,,,A1,10.00\n"
+  expect run_under("# A slip\nadvertising sms 2d\nunpaid sms 3d\n", "compare -", rows)
+    == refused(1, "policy line 3: an earlier line has the same channel")
+}

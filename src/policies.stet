@@ -22,6 +22,12 @@ pub const defaults = Policy {
   reload_gap: 30m,
 }
 
+pub fn Policy.channels(self) -> List<Channel> {
+  var channels = @windows.keys()
+  channels.sort_with((a, b) => a.is_before(b))
+  channels
+}
+
 // Only the policy's own channels have a window, and journeys with any other are refused.
 pub fn Policy.is_in_window(self, visit: Visit, purchased: Timestamp) -> Bool {
   @windows.get(visit.channel) is some(window) and is_within(window, visit.time, purchased)

@@ -6,7 +6,8 @@ pub table Problem  | message: Str {
   unknown_line     | "a line should start with advertising, unpaid or reload"
   bad_channel_line | "a channel needs just a name and a length, as in: advertising sms 2d"
   bad_reload_line  | "reload needs just a length, as in: reload 30m"
-  unknown_channel  | "there's no such channel"
+  bad_name         | "a channel's name can have only a to z, 0 to 9, _ and -"
+  reserved_name    | "a channel can't be called unattributed"
   changed_kind     | "the six built-in channels keep their kinds, and only direct is unpaid"
   bad_length       | "a length should be a whole number and m, h or d, from zero to 3650 days"
   repeated_channel | "an earlier line has the same channel"
@@ -20,6 +21,7 @@ BadLine is Shown {
 }
 
 const blanks = ascii_set(" \t")
+const name_bytes = ascii_set_where(byte => byte is 'a'..='z' | '0'..='9' | '_' | '-')
 const max_length = day * 3650
 
 table Unit | length: Duration {
@@ -36,7 +38,11 @@ fn read_length(word: Str) -> Duration {
 }
 
 fn read_channel(name: Str, is_unpaid: Bool) -> Channel {
-  channel = Channel.from_name(name) else fail Problem.unknown_channel
+  if not name.bytes.all(byte => name_bytes.has(byte)) { fail Problem.bad_name }
+  if name == "unattributed" { fail Problem.reserved_name }
+  built_in = policies.defaults.channels()
+  channel =
+    built_in.first_where(each => each.name() == name) else Channel.advertising(Frozen.of("{name}"))
   if is_unpaid != (channel == :direct) { fail Problem.changed_kind }
   channel
 }

@@ -9,6 +9,13 @@ test "whatever isn't mentioned keeps its default" {
   expect parse("unpaid direct 2h\nreload 5m\nadvertising email 3d") == expected
 }
 
+test "new channels come after the six, by name, and may be called like a setting" {
+  policy = parse("advertising reload 1d\nreload 5m\nadvertising a_1 2d\nadvertising -0 0m")
+  expect policy.channels().map(channel => channel.name()).join(" ")
+    == "search affiliate email social display direct -0 a_1 reload"
+  expect policy.channels()[6..].map(channel => policy.windows[channel]) == [0s, 48h, 24h]
+}
+
 test "spaces, blank lines, comments, Windows line endings and a byte-order mark are ignored" {
   text = "\u{feff}\t reload \t5m  \r\n\r\n \t\r\n  #reload 6m\r\n# \u{a0}\r\n"
   expect parse(text) == parse("reload 5m")
@@ -38,7 +45,10 @@ test "the first bad line is refused with its number" {
     ("unpaid direct 1 d", :bad_channel_line),
     ("reload", :bad_reload_line),
     ("reload 5m # shorter", :bad_reload_line),
-    ("advertising Search 1d", :unknown_channel),
+    ("advertising Search 1d", :bad_name),
+    ("advertising caf\u{e9} 1d", :bad_name),
+    ("advertising (sms) 1d", :bad_name),
+    ("advertising unattributed 1d", :reserved_name),
     ("unpaid search 1d", :changed_kind),
     ("advertising direct 1d", :changed_kind),
     ("advertising search soon", :bad_length),

@@ -37,7 +37,7 @@ fn records(journey: Journey, order: Order, policy: Policy) -> Text {
   var rows: List<List<Text>> = [["Visited", "Channel", "Campaign", "Under the new rules"]]
   for at, fate in corrections.fates(journey, order, policy) {
     record = journey.records[at]
-    rows.push(["{record.time}", record.channel.name, record.campaign, describe(fate)])
+    rows.push(["{record.time}", record.channel.name(), record.campaign, describe(fate)])
   }
 
   unicode.format_table(rows, [])

@@ -30,7 +30,7 @@ fn Written.is_allowed(self) -> Bool { @place <= 9 and @second is not :leap | :le
 test "a visit earns exactly if its written time is in the window up to the purchase" {
   (came, bought) = (any_written(), any_written())
   rows = "ann,{came.cell()},display,banners,,\nann,{bought.cell()},,,A,1\n"
-  all = journey_file.parse(journey_file.header() + rows) catch _ {
+  all = journey_file.parse(journey_file.header() + rows, defaults) catch _ {
     expect not came.is_allowed() or not bought.is_allowed()
     return
   }
