@@ -13,7 +13,7 @@ pub data Shortlist {
   merged: List<Visit>,    // Without reloads.
   recent: List<Visit>,    // Without visits that are outside their windows.
   unspent: List<Visit>,   // Without visits that came before an earlier purchase.
-  earning: List<Visit>,   // Without direct arrivals, unless there's nothing else.
+  earning: List<Visit>,   // Without unpaid visits, unless there's nothing else.
 }
 
 // Orders that are placed at the same moment don't count as earlier than each other.
@@ -34,10 +34,10 @@ fn preferring_advertising(visits: [Visit]) -> List<Visit> {
   claim every visit: Visit {
     result.has(visit)
       == (visits.has(visit)
-        and (visit.channel != :direct or visits.all(other => other.channel == :direct)))
+        and (not visit.channel.is_unpaid() or visits.all(other => other.channel.is_unpaid())))
   }
 
-  advertising = visits.filter(visit => visit.channel != :direct)
+  advertising = visits.filter(visit => not visit.channel.is_unpaid())
   if advertising.is_empty() { copy visits } else { advertising }
 }
 
@@ -173,11 +173,11 @@ pub spec fn qualifies(visit: Visit, journey: Journey, order: Order, policy: Poli
     and every other in journey.orders { not (visit.time <= other.time < order.time) }
 }
 
-// A direct arrival gives way to any advertising visit that qualifies.
+// An unpaid visit gives way to any advertising visit that qualifies.
 pub spec fn earns(visit: Visit, journey: Journey, order: Order, policy: Policy) -> Bool {
   qualifies(visit, journey, order, policy)
-    and (visit.channel != :direct or every other in journey.records {
-      other.channel == :direct or not qualifies(other, journey, order, policy)
+    and (not visit.channel.is_unpaid() or every other in journey.records {
+      other.channel.is_unpaid() or not qualifies(other, journey, order, policy)
     })
 }
 
@@ -189,12 +189,13 @@ pub fn credits(journey: Journey, order: Order, policy: Policy) -> List<Credit> {
     if credit.visit is some(visit) { qualifies(visit, journey, order, policy) }
   }
 
-  // Money is left unattributed only if no visit qualifies, and goes to a direct arrival only if no
+  // Money is left unattributed only if no visit qualifies, and goes to an unpaid visit only if no
   // advertising visit does.
   claim every credit in result {
     every record in journey.records {
       if qualifies(record, journey, order, policy) {
-        credit.visit is some(visit) and (visit.channel != :direct or record.channel == :direct)
+        credit.visit is some(visit)
+          and (not visit.channel.is_unpaid() or record.channel.is_unpaid())
       }
     }
   }

@@ -25,6 +25,14 @@ pub table Correction | title: Str   | cause: Cause     | rule: Str {
   direct             | "Direct"     | :policy          | "direct arrivals give way to advertising"
 }
 
+pub fn Correction.rule_under(self, policy: Policy) -> Str {
+  if self == :direct and policy.adds_unpaid_channel() {
+    "unpaid visits give way to advertising"
+  } else {
+    @rule
+  }
+}
+
 pub type Tally = Map<Earner, Money>
 
 // Stage 0 is the old routine's answer, and each later stage has one more correction.
@@ -50,22 +58,28 @@ fn split(value: Amount, visits: [Visit]) -> Tally { tally(shares.split(value, vi
 // Whether a tally holds what the old routine answered, and nothing else.
 spec fn is_old_answer(totals: Tally, answer: Map<Text, Money>, value: Amount) -> Bool {
   every earner: Earner {
-    totals.get(earner) == match earner {
-      :campaign(name) => if name.is_empty() { none } else { answer.get(name) }
-      :direct => answer.get("")
-      :unattributed => if answer.is_empty() { Money(value) } else { none }
+    totals.get(earner) == match legacy.campaign_for(earner) {
+      some(campaign) => answer.get(campaign)
+      none => if answer.is_empty() { Money(value) } else { none }
     }
   }
+}
+
+fn old_campaign(record: Visit) -> Text {
+  legacy.campaign_for(Earner.of(record.channel, record.campaign))
+    else panic("a visit has an earner")
 }
 
 // The old routine gets all of the customer's records, and picks from them by itself. It says
 // nothing of a sale that has no visit, which is shown as unattributed.
 fn ask_old_routine(journey: Journey, order: Order) -> Tally {
-  claim last Legacy.split_sale returned given and is_old_answer(result, given, order.value)
+  claim if succeeds {
+    last Legacy.split_sale returned given and is_old_answer(result, given, order.value)
+  }
 
   records = journey.records.map(record => Record {
     time: record.time.to_parts(),
-    campaign: record.campaign,
+    campaign: old_campaign(record),
   })
 
   answer = Legacy.split_sale(records, order.time.to_parts(), order.value)
@@ -73,14 +87,17 @@ fn ask_old_routine(journey: Journey, order: Order) -> Tally {
 
   var totals = Tally()
   for campaign, amount in answer {
-    invariant not totals.has(:unattributed) and not totals.has(:campaign(""))
-    invariant totals.get(:direct) == if _rest.has("") { none } else { answer.get("") }
-    invariant every name: Text {
-      name.is_empty()
-        or totals.get(:campaign(name)) == if _rest.has(name) { none } else { answer.get(name) }
+    invariant every earner: Earner {
+      totals.get(earner)
+        == if legacy.campaign_for(earner) is some(name) and not _rest.has(name) {
+          answer.get(name)
+        } else {
+          none
+        }
     }
 
-    totals[if campaign.is_empty() { :direct } else { :campaign(campaign) }] = amount
+    earner = legacy.earner_for(campaign) else fail Unexplained { order: order.id }
+    totals[earner] = amount
   }
 
   totals
@@ -157,7 +174,8 @@ pub fn stages(journey: Journey, order: Order, policy: Policy) -> [Tally; stage_c
       and value == order.value
       and asked.size == journey.records.size
       and every at, record in journey.records {
-        asked[at].time == record.time.to_parts() and asked[at].campaign == record.campaign
+        asked[at].time == record.time.to_parts()
+          and asked[at].campaign == legacy.campaign_for(Earner.of(record.channel, record.campaign))
       }
   }
 

@@ -48,6 +48,12 @@ test "a sale with no visit is unattributed at every stage" {
   }
 }
 
+fn answer_with(credits: [(Text, Money)]) {
+  Legacy.split_sale.answer_next(Map.of(credits, ((name, amount)) => {
+    (legacy.campaign_for(:campaign(name)) else panic("a campaign has a name"), amount)
+  }))
+}
+
 test "an old answer that the known faults don't explain is refused" {
   answers: List<List<(Text, Money)>> = [
     [],
@@ -60,7 +66,14 @@ test "an old answer that the known faults don't explain is refused" {
     [("shoes", 40), ("newsletter", 40), ("banners", 20)],
     [("shoes", 40), ("newsletter", Money.units(Int.min_value()))],
   ]
-  Legacy.split_sale.answer_next(Map.of_pairs(answers[each(0..answers.size)]))
+  answer_with(answers[each(0..answers.size)])
+  expect example_stages("A1") fails Unexplained { order: "A1" }
+}
+
+test "an old answer is refused if it has a name that the old routine wasn't given" {
+  answer_with([("shoes", 40), ("newsletter", 40)])
+  _ = example_stages("A1")
+  Legacy.split_sale.answer_next(Map.of_pairs([("shoes", 40), ("newsletter", 40)]))
   expect example_stages("A1") fails Unexplained { order: "A1" }
 }
 

@@ -5,7 +5,7 @@ import unicode
 import ./journeys { Channel, Journey, Order, Visit }
 import ./money { Amount, Money }
 import ./policies { Policy }
-import ./shares { Earner }
+import ./shares
 
 type Column = customer | time | channel | campaign | order | value
 
@@ -20,23 +20,25 @@ pub type Problem =
   | unknown_channel(known: List<Text>)
   | no_campaign
   | direct_has_campaign
-  | reserved_campaign
+  | unpaid_has_campaign
+  | reserved_campaign(labels: List<Text>)
   | bad_value
   | repeated_order
   | too_much_money
 
 table message(problem: Problem) -> Text {
-  :no_customer            => "the customer is missing"
-  :bad_time               => "the time should look like 2026-03-01T09:30:00Z, or end in an offset"
-  :inexact_time           => "the time can't be finer than a nanosecond, or in a leap second"
-  :not_one_kind           => "a row needs either a channel, or an order and a value, but not both"
-  :unknown_channel(known) => "the channel should be one of {known.join(", ")}"
-  :no_campaign            => "the campaign is missing"
-  :direct_has_campaign    => "a direct arrival can't have a campaign"
-  :reserved_campaign      => "a campaign can't be called (direct) or (unattributed)"
-  :bad_value              => "the value should be a whole number of cents, from 0.00 up, such as 12.50"
-  :repeated_order         => "an earlier row has the same order"
-  :too_much_money         => "the orders add up to more than {money.max_amount.text().with_commas()}"
+  :no_customer               => "the customer is missing"
+  :bad_time                  => "the time should look like 2026-03-01T09:30:00Z, or end in an offset"
+  :inexact_time              => "the time can't be finer than a nanosecond, or in a leap second"
+  :not_one_kind              => "a row needs either a channel, or an order and a value, but not both"
+  :unknown_channel(known)    => "the channel should be one of {known.join(", ")}"
+  :no_campaign               => "the campaign is missing"
+  :direct_has_campaign       => "a direct arrival can't have a campaign"
+  :unpaid_has_campaign       => "an unpaid visit can't have a campaign"
+  :reserved_campaign(labels) => "a campaign can't be called {labels.join(" or ")}"
+  :bad_value                 => "the value should be a whole number of cents, from 0.00 up, such as 12.50"
+  :repeated_order            => "an earlier row has the same order"
+  :too_much_money            => "the orders add up to more than {money.max_amount.text().with_commas()}"
 }
 
 pub data BadRow { line: Size, problem: Problem }
@@ -55,10 +57,13 @@ const decimal_digits = ascii_set("0123456789")
 type Event = visit(Visit) | order(Order)
 
 // The names that a policy gives a meaning to.
-type Names { channels: Map<Text, Channel> }
+type Names { channels: Map<Text, Channel>, labels: Set<Text> }
 
 fn Names.of(policy: Policy) -> Names {
-  Names { channels: Map.of(policy.channels(), channel => ("{channel.name()}", channel)) }
+  Names {
+    channels: Map.of(policy.channels(), channel => ("{channel.name()}", channel)),
+    labels: Set.of(shares.reserved_labels(policy)),
+  }
 }
 
 fn Row.event(self, names: Names) -> Event {
@@ -67,7 +72,7 @@ fn Row.event(self, names: Names) -> Event {
   if not @channel.is_empty() {
     channel = names.channels.get(@channel) else fail Problem.unknown_channel(names.channels.keys())
     if not @order.is_empty() or not @value.is_empty() { fail Problem.not_one_kind }
-    check_campaign(@campaign, channel)
+    check_campaign(@campaign, channel, names)
     return :visit(Visit { time, campaign: @campaign, channel })
   }
 
@@ -87,12 +92,11 @@ fn read_time(cell: Str) -> Timestamp {
   time
 }
 
-fn check_campaign(campaign: Str, channel: Channel) {
+fn check_campaign(campaign: Str, channel: Channel, names: Names) {
   if channel == :direct and not campaign.is_empty() { fail Problem.direct_has_campaign }
-  if channel != :direct and campaign.is_empty() { fail Problem.no_campaign }
-  if campaign == Earner.direct.label() or campaign == Earner.unattributed.label() {
-    fail Problem.reserved_campaign
-  }
+  if channel.is_unpaid() and not campaign.is_empty() { fail Problem.unpaid_has_campaign }
+  if not channel.is_unpaid() and campaign.is_empty() { fail Problem.no_campaign }
+  if names.labels.has(campaign) { fail Problem.reserved_campaign(names.labels.keys()) }
 }
 
 type Customer { records: List<Visit> = [], orders: List<Order> = [] }

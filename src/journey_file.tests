@@ -70,8 +70,8 @@ test "a bad row is refused with its line" {
     ),
     ("ann,{noon},email,,,", :no_campaign),
     ("ann,{noon},direct,spring,,", :direct_has_campaign),
-    ("ann,{noon},email,(direct),,", :reserved_campaign),
-    ("ann,{noon},email,(unattributed),,", :reserved_campaign),
+    ("ann,{noon},email,(direct),,", :reserved_campaign(["(direct)", "(unattributed)"])),
+    ("ann,{noon},email,(unattributed),,", :reserved_campaign(["(direct)", "(unattributed)"])),
     ("ann,{noon},,,B,", :bad_value),
     ("ann,{noon},,,B,-0.01", :bad_value),
     ("ann,{noon},,,B,1.005", :bad_value),

@@ -11,6 +11,7 @@ pub type Channel =
   | display
   | direct
   | advertising(Frozen<Text>)
+  | unpaid(Frozen<Text>)
 
 table rank_and_name(channel: Channel) -> (Int, Str) {
   :search            => (0, "search")
@@ -20,12 +21,15 @@ table rank_and_name(channel: Channel) -> (Int, Str) {
   :display           => (4, "display")
   :direct            => (5, "direct")
   :advertising(name) => (6, name.value)
+  :unpaid(name)      => (6, name.value)
 }
 
 pub fn Channel.name(self) -> Str { rank_and_name(self).1 }
+pub fn Channel.is_unpaid(self) -> Bool { self is :direct | :unpaid(_) }
 
+// No policy has two channels of one name, but proofs need any two to have an order.
 pub fn Channel.is_before(self, other: Channel) -> Bool {
-  rank_and_name(self) < rank_and_name(other)
+  (rank_and_name(self), @is_unpaid()) < (rank_and_name(other), other.is_unpaid())
 }
 
 // Whether `later` is at most `limit` after `earlier`, to the nanosecond.
@@ -42,7 +46,7 @@ fn nanos(time: Timestamp) -> i128 {
   i128(seconds) * 1_000_000_000 + fraction
 }
 
-// A direct arrival's campaign is empty.
+// An unpaid visit's campaign is empty.
 pub data Visit { time: Timestamp, campaign: Text, channel: Channel }
 
 // Ties in time go by campaign, as they do in the old routine, so the order of the rows in a file

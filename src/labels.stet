@@ -1,13 +1,14 @@
 // Labels the lines of a report, so that a reader can't take one for another.
 import unicode
+import ./policies { Policy }
 import ./shares { Earner }
 
 pub const total = "Total"
 
 // A campaign goes by its name, unless that looks like another label. Then it's spelled out.
-pub fn of(earners: [Earner]) -> List<Text> {
+pub fn of(earners: [Earner], policy: Policy) -> List<Text> {
   var uses = Map<Text, Int>()
-  for reserved in [total, Earner.direct.label(), Earner.unattributed.label()] { uses[reserved] = 1 }
+  for reserved in shares.reserved_labels(policy) + [total] { uses[reserved] = 1 }
   for earner in earners {
     if earner is :campaign(name) { uses.increment(appearance(name)) }
   }

@@ -130,7 +130,7 @@ test "compare is exact when the orders add up to the limit" with scenarios {
 }
 
 test "compare prints nothing if it can't explain the old routine" with scenarios {
-  Legacy.split_sale.answer_next(Map.of_pairs([("shoes", 100)]))
+  Legacy.split_sale.answer_next(Map.of_pairs([("2shoes", 100)]))
   with_tool(() => {
     expect run_command("compare example.csv")
       == refused(4, "no correction explains the old answer for order A1")
@@ -337,4 +337,55 @@ test "a second line for a channel is refused, even as another kind" with scenari
   rows = "ann,2026-03-01T09:00:00Z,search,shoes,,\nann,2026-03-01T10:00:00Z,,,A1,10.00\n"
   expect run_under("# A slip\nadvertising sms 2d\nunpaid sms 3d\n", "compare -", rows)
     == refused(1, "policy line 3: an earlier line has the same channel")
+}
+
+test "unpaid visits share one split, and tie in the same order under Old" with scenarios {
+  policy = "unpaid zine 1d\nunpaid blog 1d\nunpaid app 1d\n"
+  rows = """
+    ann,2026-03-01T09:00:00Z,zine,,,
+    ann,2026-03-01T09:00:00Z,blog,,,
+    ann,2026-03-01T09:00:00Z,app,,,
+    ann,2026-03-01T09:00:00Z,direct,,,
+    ann,2026-03-01T10:00:00Z,,,A,100
+    """
+  lines = run_under(policy, "compare -", rows).stdout.lines()
+  expect lines[3..7].map(line => line.words().list().join(" ")) == [
+    "(direct) 40.00 . . . 40.00",
+    "(zine) 40.00 . . . 40.00",
+    "(app) 10.00 . . . 10.00",
+    "(blog) 10.00 . . . 10.00",
+  ]
+  expect lines[lines.size - 1].ends_with("0  unpaid visits give way to advertising")
+}
+
+test "an unpaid visit comes before any campaign at the same moment, under Old too" with scenarios {
+  campaign = each("\u{0}", "!", "1organic", "organic")
+  rows = """
+    ann,2026-03-01T09:00:00Z,search,{campaign},,
+    ann,2026-03-01T09:00:00Z,organic,,,
+    ann,2026-03-01T09:30:00Z,email,newsletter,,
+    ann,2026-03-01T10:00:00Z,,,A,100
+    """
+  lines = run_under("unpaid organic 1d", "explain - A", rows).stdout.lines()
+  expect lines[3].ends_with("nothing: unpaid visits give way to advertising")
+  expect lines[10].words().list() == ["(organic)", "40.00", ".", ".", "-40.00", "0.00"]
+}
+
+test "an unpaid channel has no campaign, and none can have its label" with scenarios {
+  policy = "unpaid organic 7d\nadvertising sms 1d\n"
+  order = "ann,2026-03-01T10:00:00Z,,,A1,10.00\n"
+  expect run_under(policy, "split -", "ann,2026-03-01T09:00:00Z,organic,shoes,,\n{order}")
+    == refused(1, "line 2: an unpaid visit can't have a campaign")
+  expect run_under(policy, "split -", "ann,2026-03-01T09:00:00Z,sms,,,\n{order}")
+    == refused(1, "line 2: the campaign is missing")
+  expect run_under(policy, "split -", "ann,2026-03-01T09:00:00Z,search,(organic),,\n{order}")
+    == refused(1, "line 2: a campaign can't be called (direct) or (organic) or (unattributed)")
+  expect run_under("", "split -", "ann,2026-03-01T09:00:00Z,search,(direct),,\n{order}")
+    == refused(1, "line 2: a campaign can't be called (direct) or (unattributed)")
+
+  // A name that only looks like the label is spelled out, even if the channel has no line.
+  for (name, label) in [("(organic)\u{200b}", `"(organic)\u{200b}"`), ("(sms)", "(sms)")] {
+    result = run_under(policy, "compare -", "ann,2026-03-01T09:00:00Z,search,{name},,\n{order}")
+    expect result.stdout.lines()[3].starts_with("{label} ")
+  }
 }

@@ -28,6 +28,10 @@ pub fn Policy.channels(self) -> List<Channel> {
   channels
 }
 
+pub fn Policy.adds_unpaid_channel(self) -> Bool {
+  @windows.any((channel, _) => channel is :unpaid(_))
+}
+
 // Only the policy's own channels have a window, and journeys with any other are refused.
 pub fn Policy.is_in_window(self, visit: Visit, purchased: Timestamp) -> Bool {
   @windows.get(visit.channel) is some(window) and is_within(window, visit.time, purchased)

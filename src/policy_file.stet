@@ -40,11 +40,12 @@ fn read_length(word: Str) -> Duration {
 fn read_channel(name: Str, is_unpaid: Bool) -> Channel {
   if not name.bytes.all(byte => name_bytes.has(byte)) { fail Problem.bad_name }
   if name == "unattributed" { fail Problem.reserved_name }
-  built_in = policies.defaults.channels()
-  channel =
-    built_in.first_where(each => each.name() == name) else Channel.advertising(Frozen.of("{name}"))
-  if is_unpaid != (channel == :direct) { fail Problem.changed_kind }
-  channel
+  if policies.defaults.channels().first_where(each => each.name() == name) is some(built_in) {
+    if built_in.is_unpaid() != is_unpaid { fail Problem.changed_kind }
+    return built_in
+  }
+
+  if is_unpaid { :unpaid(Frozen.of("{name}")) } else { :advertising(Frozen.of("{name}")) }
 }
 
 // What has been read so far. The names are kept apart, since a channel may be called "reload".

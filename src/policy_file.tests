@@ -10,10 +10,11 @@ test "whatever isn't mentioned keeps its default" {
 }
 
 test "new channels come after the six, by name, and may be called like a setting" {
-  policy = parse("advertising reload 1d\nreload 5m\nadvertising a_1 2d\nadvertising -0 0m")
+  policy = parse("advertising reload 1d\nreload 5m\nunpaid a_1 2d\nadvertising -0 0m")
   expect policy.channels().map(channel => channel.name()).join(" ")
     == "search affiliate email social display direct -0 a_1 reload"
   expect policy.channels()[6..].map(channel => policy.windows[channel]) == [0s, 48h, 24h]
+  expect policy.channels()[6..].map(channel => channel.is_unpaid()) == [false, true, false]
 }
 
 test "spaces, blank lines, comments, Windows line endings and a byte-order mark are ignored" {
@@ -49,6 +50,7 @@ test "the first bad line is refused with its number" {
     ("advertising caf\u{e9} 1d", :bad_name),
     ("advertising (sms) 1d", :bad_name),
     ("advertising unattributed 1d", :reserved_name),
+    ("unpaid unattributed 1d", :reserved_name),
     ("unpaid search 1d", :changed_kind),
     ("advertising direct 1d", :changed_kind),
     ("advertising search soon", :bad_length),

@@ -35,19 +35,20 @@ pub fn one_order(journey: Journey, order: Order, policy: Policy) -> Text {
 
 fn records(journey: Journey, order: Order, policy: Policy) -> Text {
   var rows: List<List<Text>> = [["Visited", "Channel", "Campaign", "Under the new rules"]]
+  rules = Correction.all.map(correction => correction.rule_under(policy))
   for at, fate in corrections.fates(journey, order, policy) {
     record = journey.records[at]
-    rows.push(["{record.time}", record.channel.name(), record.campaign, describe(fate)])
+    rows.push(["{record.time}", record.channel.name(), record.campaign, describe(fate, rules)])
   }
 
   unicode.format_table(rows, [])
 }
 
-fn describe(fate: Fate) -> Text {
+fn describe(fate: Fate, rules: [Str]) -> Text {
   match fate {
     :shares_sale => "shares the sale"
     :after_purchase => "nothing: it came after the purchase"
-    :removed_by(correction) => "nothing: {correction.rule}"
+    :removed_by(correction) => "nothing: {rules[Int(correction)]}"
   }
 }
 
@@ -76,7 +77,8 @@ fn legend(comparison: Comparison) -> Text {
   var rows: List<List<Text>> = [["Correction", "Cause", "Orders changed", "New rule"]]
   for correction in Correction.all {
     changed = comparison.orders_changed_by(correction).with_commas()
-    rows.push([correction.title, correction.cause.title, changed, correction.rule])
+    rule = correction.rule_under(comparison.policy)
+    rows.push([correction.title, correction.cause.title, changed, rule])
   }
 
   unicode.format_table(rows, [:left, :left, :right])
@@ -86,7 +88,7 @@ fn legend(comparison: Comparison) -> Text {
 fn campaign_table(comparison: Comparison, headings: [Text], cells: fn(Line) -> List<Text>) -> Text {
   var earners = comparison.lines.keys(), rows: List<List<Text>> = [row("Campaign", headings)]
   earners.sort_by(earner => (rank(earner), -comparison.lines[earner].new_credit(), earner.label()))
-  for at, label in labels.of(earners) {
+  for at, label in labels.of(earners, comparison.policy) {
     rows.push(row(label, cells(comparison.lines[earners[at]])))
   }
 
@@ -97,6 +99,7 @@ fn campaign_table(comparison: Comparison, headings: [Text], cells: fn(Line) -> L
 table rank(earner: Earner) -> Int {
   :campaign(_)  => 0
   :direct       => 1
+  :unpaid(_)    => 1
   :unattributed => 2
 }
 

@@ -1,6 +1,7 @@
 // Divides a sale among the visits that qualify for it.
-import ./journeys { Visit }
+import ./journeys { Channel, Visit }
 import ./money { Amount, Money }
+import ./policies { Policy }
 
 // A credit with no visit is unattributed.
 pub data Credit { visit: Visit?, amount: Money }
@@ -47,24 +48,41 @@ pub fn split(value: Amount, visits: [Visit]) -> List<Credit> {
 }
 
 // Whose line a credit goes on. A campaign may run on several channels.
-pub type Earner = campaign(Text) | direct | unattributed
+pub type Earner = campaign(Text) | direct | unpaid(Text) | unattributed
 
 pub fn Earner.label(self) -> Text {
   match self {
     :campaign(name) => name
     :direct => "(direct)"
+    :unpaid(name) => "({name})"
     :unattributed => "(unattributed)"
   }
 }
 
+pub fn Earner.of(channel: Channel, campaign: Str) -> Earner {
+  match channel {
+    :direct => :direct
+    :unpaid(name) => :unpaid(name.value)
+    else => :campaign(campaign)
+  }
+}
+
+// The labels of the lines that aren't campaigns.
+pub fn reserved_labels(policy: Policy) -> List<Text> {
+  unpaid = policy.channels().filter(channel => channel.is_unpaid())
+  unpaid.map(channel => Earner.of(channel, "").label()) + [Earner.unattributed.label()]
+}
+
 pub fn Credit.earner(self) -> Earner {
-  // No campaign is paid for a direct arrival, or for another campaign's visit.
+  // No campaign is paid for an unpaid visit, or for another campaign's visit.
   claim match result {
-    :campaign(name) => @visit is some(seen) and seen.channel != :direct and seen.campaign == name
+    :campaign(name) =>
+      @visit is some(seen) and not seen.channel.is_unpaid() and seen.campaign == name
     :direct => @visit is some(seen) and seen.channel == :direct
+    :unpaid(name) => @visit is some(seen) and seen.channel is :unpaid(own) and own.value == name
     :unattributed => @visit is none
   }
 
   visit = @visit else return :unattributed
-  if visit.channel == :direct { :direct } else { :campaign(visit.campaign) }
+  Earner.of(visit.channel, visit.campaign)
 }
