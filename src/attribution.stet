@@ -8,12 +8,12 @@ import ./shares { Credit }
 // The visits that are still in the running for one order after each rule. Each list is in order of
 // time, and is part of the one above it.
 pub data Shortlist {
-  logged: List<Visit>,    // Every record up to the purchase, which is what the old routine counts.
-  distinct: List<Visit>,  // Without duplicate records.
-  merged: List<Visit>,    // Without reloads.
-  recent: List<Visit>,    // Without visits that are outside their windows.
-  unspent: List<Visit>,   // Without visits that came before an earlier purchase.
-  earning: List<Visit>,   // Without unpaid visits, unless there's nothing else.
+  logged: List<Visit>,     // Every record up to the purchase, which is what the old routine counts.
+  distinct: List<Visit>,   // Without duplicate records.
+  merged: List<Visit>,     // Without reloads.
+  recent: List<Visit>,     // Without visits that are outside their windows.
+  unspent: List<Visit>,    // Without visits that came before an earlier purchase.
+  remaining: List<Visit>,  // Without unpaid visits, unless there's nothing else.
 }
 
 // Orders that are placed at the same moment don't count as earlier than each other.
@@ -65,13 +65,13 @@ pub fn shortlist(journey: Journey, order: Order, policy: Policy) -> Shortlist {
   }
 
   claim every visit: Visit {
-    result.earning.has(visit) == earns(visit, journey, order, policy)
+    result.remaining.has(visit) == remains(visit, journey, order, policy)
   }
 
-  claim result.earning == preferring_advertising(result.unspent)
+  claim result.remaining == preferring_advertising(result.unspent)
   claim result.logged.sorted((a, b) => a.is_before(b))
   claim is_in_order(result.distinct) and is_in_order(result.merged) and is_in_order(result.recent)
-  claim is_in_order(result.unspent) and is_in_order(result.earning)
+  claim is_in_order(result.unspent) and is_in_order(result.remaining)
 
   apply_rules(journey.records, previous_purchase(journey.orders, order.time), order.time, policy)
 }
@@ -97,16 +97,16 @@ fn apply_rules(
         and (previous is not some(time) or visit.time > time))
   }
 
-  claim result.earning == preferring_advertising(result.unspent)
-  claim is_in_order(result.unspent) and is_in_order(result.earning)
+  claim result.remaining == preferring_advertising(result.unspent)
+  claim is_in_order(result.unspent) and is_in_order(result.remaining)
 
   logged = records.filter(record => record.time <= purchased)
   distinct = merging.without_duplicates(logged)
   merged = merging.without_reloads(distinct, policy.reload_gap)
   recent = merged.filter(visit => policy.is_in_window(visit, purchased))
   unspent = recent.filter(visit => previous is not some(time) or visit.time > time)
-  earning = preferring_advertising(unspent)
-  Shortlist { logged, distinct, merged, recent, unspent, earning }
+  remaining = preferring_advertising(unspent)
+  Shortlist { logged, distinct, merged, recent, unspent, remaining }
 }
 
 // A customer's visits, which are the same whichever order is being split.
@@ -149,7 +149,7 @@ pub fn credits_among(
   previous = previous_purchase(journey.orders, order.time)
   unspent = visits_between(merged, previous, order.time)
     .filter(visit => policy.is_in_window(visit, order.time))
-  shares.split(order.value, preferring_advertising(unspent))
+  shares.split(order.value, preferring_advertising(unspent), policy.shares)
 }
 
 // The rules again, for one record and with no lists. Each adds one rule to the one above it.
@@ -174,11 +174,17 @@ pub spec fn qualifies(visit: Visit, journey: Journey, order: Order, policy: Poli
 }
 
 // An unpaid visit gives way to any advertising visit that qualifies.
-pub spec fn earns(visit: Visit, journey: Journey, order: Order, policy: Policy) -> Bool {
+pub spec fn remains(visit: Visit, journey: Journey, order: Order, policy: Policy) -> Bool {
   qualifies(visit, journey, order, policy)
     and (not visit.channel.is_unpaid() or every other in journey.records {
       other.channel.is_unpaid() or not qualifies(other, journey, order, policy)
     })
+}
+
+// A visit that remains earns unless the policy gives its place 0%.
+pub spec fn earns(visit: Visit, journey: Journey, order: Order, policy: Policy) -> Bool {
+  remaining = shortlist(journey, order, policy).remaining
+  remaining.find(visit) is some(place) and shares.has_share(place, remaining.size, policy.shares)
 }
 
 // The new result for one of a journey's orders.
@@ -214,11 +220,17 @@ pub fn credits(journey: Journey, order: Order, policy: Policy) -> List<Credit> {
       and earlier.is_before(later)
   }
 
-  claim every at, credit in result {
-    shares.is_fair_share(credit.amount.units, order.value.units, at, result.size)
+  spec remaining = shortlist(journey, order, policy).remaining
+  claim every credit in result {
+    every place, visit in remaining {
+      credit.visit != visit
+        or shares.is_fair_share(
+          credit.amount.units, order.value.units, place, remaining.size, policy.shares,
+        )
+    }
   }
 
-  shares.split(order.value, shortlist(journey, order, policy).earning)
+  shares.split(order.value, shortlist(journey, order, policy).remaining, policy.shares)
 }
 
 // Only the set of records matters, so neither duplicating nor reordering them changes anything.
@@ -247,12 +259,12 @@ pub proof fn duplicates_change_nothing(
   }
 
   prove every visit: Visit {
-    earns(visit, a, order, policy) == earns(visit, b, order, policy)
+    remains(visit, a, order, policy) == remains(visit, b, order, policy)
   }
 
   same_members_sorted(
-    shortlist(a, order, policy).earning,
-    shortlist(b, order, policy).earning,
+    shortlist(a, order, policy).remaining,
+    shortlist(b, order, policy).remaining,
     (x, y) => x.is_before(y),
   )
 }

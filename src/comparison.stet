@@ -42,6 +42,7 @@ pub proof fn changes_explain_everything(line: Line) {
       + line.change(:windows).units
       + line.change(:repeats).units
       + line.change(:direct).units
+      + line.change(:shares).units
   claim line.new_credit().units - line.old_credit().units
     == line.change_from(:arithmetic).units
       + line.change_from(:double_counting).units

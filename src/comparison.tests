@@ -7,7 +7,7 @@ test "made-up journeys meet every correction, and only the arithmetic changes th
   comparison = Comparison.of(List.filled_by(300, number => invent.journey(1, number)), defaults)
   total = comparison.total()
   expect total.old_credit() < comparison.sales and total.new_credit() == comparison.sales
-  for correction in Correction.all {
+  for correction in corrections.listed(defaults) {
     expect comparison.orders_changed_by(correction) > 0
     expect correction.cause == :arithmetic or total.change(correction) == 0
   }

@@ -4,7 +4,7 @@ import ./merging
 import ./journeys { Journey, Order, Visit, is_in_order }
 import ./legacy { Legacy, Record }
 import ./money { Amount, Money }
-import ./policies { Policy }
+import ./policies { Policy, standard_shares }
 import ./shares { Credit, Earner }
 
 pub table Cause   | title: Str {
@@ -23,6 +23,12 @@ pub table Correction | title: Str   | cause: Cause     | rule: Str {
   windows            | "Windows"    | :policy          | "a visit expires after its channel's window"
   repeats            | "Repeats"    | :policy          | "a purchase uses up the visits before it"
   direct             | "Direct"     | :policy          | "direct arrivals give way to advertising"
+  shares             | "Shares"     | :policy          | "a visit gets only what the policy gives its place"
+}
+
+// Shares changes nothing unless the policy has its own, so it's only listed then.
+pub fn listed(policy: Policy) -> List<Correction> {
+  Correction.all.filter(correction => correction != :shares or policy.shares != standard_shares)
 }
 
 pub fn Correction.rule_under(self, policy: Policy) -> Str {
@@ -53,7 +59,9 @@ pub fn tally(credits: [Credit]) -> Tally {
   totals
 }
 
-fn split(value: Amount, visits: [Visit]) -> Tally { tally(shares.split(value, visits)) }
+fn split(value: Amount, visits: [Visit]) -> Tally {
+  tally(shares.split(value, visits, standard_shares))
+}
 
 // Whether a tally holds what the old routine answered, and nothing else.
 spec fn is_old_answer(totals: Tally, answer: Map<Text, Money>, value: Amount) -> Bool {
@@ -108,7 +116,7 @@ fn ask_old_routine(journey: Journey, order: Order) -> Tally {
 // difference would be reported as rounding.
 fn is_explained(old_answer: Tally, value: Amount, logged: [Visit]) -> Bool {
   paid_out = if logged.size == 2 { value - value.div(5, :half_up) } else { Money(value) }
-  expected = shares.split(paid_out, logged)
+  expected = shares.split(paid_out, logged, standard_shares)
   var slack = Tally()
   for credit in expected { slack.get_or_insert(credit.earner(), 0) += 0.01 }
   old_answer.size == slack.size
@@ -128,12 +136,13 @@ pub spec fn credits_after(
 ) -> [Credit] {
   visits = attribution.shortlist(journey, order, policy)
   match correction {
-    :two_visits | :rounding => shares.split(order.value, visits.logged)
-    :duplicates => shares.split(order.value, visits.distinct)
-    :reloads => shares.split(order.value, visits.merged)
-    :windows => shares.split(order.value, visits.recent)
-    :repeats => shares.split(order.value, visits.unspent)
-    :direct => attribution.credits(journey, order, policy)
+    :two_visits | :rounding => shares.split(order.value, visits.logged, standard_shares)
+    :duplicates => shares.split(order.value, visits.distinct, standard_shares)
+    :reloads => shares.split(order.value, visits.merged, standard_shares)
+    :windows => shares.split(order.value, visits.recent, standard_shares)
+    :repeats => shares.split(order.value, visits.unspent, standard_shares)
+    :direct => shares.split(order.value, visits.remaining, standard_shares)
+    :shares => attribution.credits(journey, order, policy)
   }
 }
 
@@ -237,7 +246,8 @@ pub fn stages(journey: Journey, order: Order, policy: Policy) -> [Tally; stage_c
     split(order.value, visits.merged),
     split(order.value, visits.recent),
     split(order.value, visits.unspent),
-    split(order.value, visits.earning),
+    split(order.value, visits.remaining),
+    tally(shares.split(order.value, visits.remaining, policy.shares)),
   ]
 }
 
@@ -257,7 +267,8 @@ spec fn fate_of(
   if not attribution.starts_visit(record, journey, order, policy) { return :removed_by(:reloads) }
   if not attribution.is_recent(record, journey, order, policy) { return :removed_by(:windows) }
   if not attribution.qualifies(record, journey, order, policy) { return :removed_by(:repeats) }
-  if not attribution.earns(record, journey, order, policy) { return :removed_by(:direct) }
+  if not attribution.remains(record, journey, order, policy) { return :removed_by(:direct) }
+  if not attribution.earns(record, journey, order, policy) { return :removed_by(:shares) }
   :shares_sale
 }
 
@@ -287,7 +298,8 @@ pub fn fates(journey: Journey, order: Order, policy: Policy) -> List<Fate> {
   merged = Set.of(visits.merged)
   recent = Set.of(visits.recent)
   unspent = Set.of(visits.unspent)
-  earning = Set.of(visits.earning)
+  remaining = Set.of(visits.remaining)
+  earning = Set.of(attribution.credits(journey, order, policy).filter_map(credit => credit.visit))
   all = List.filled_by(journey.records.size, at => {
     record = journey.records[at]
     if record.time > order.time { return Fate.after_purchase }
@@ -295,7 +307,8 @@ pub fn fates(journey: Journey, order: Order, policy: Policy) -> List<Fate> {
     if not merged.has(record) { return :removed_by(:reloads) }
     if not recent.has(record) { return :removed_by(:windows) }
     if not unspent.has(record) { return :removed_by(:repeats) }
-    if not earning.has(record) { return :removed_by(:direct) }
+    if not remaining.has(record) { return :removed_by(:direct) }
+    if not earning.has(record) { return :removed_by(:shares) }
     :shares_sale
   })
 

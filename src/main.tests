@@ -389,3 +389,133 @@ test "an unpaid channel has no campaign, and none can have its label" with scena
     expect result.stdout.lines()[3].starts_with("{label} ")
   }
 }
+
+test "split follows the policy's shares" with scenarios {
+  policy = "shares 30 10 60\n"
+  rows = """
+    ann,2026-03-01T09:00:00Z,search,shoes,,
+    ann,2026-03-02T09:00:00Z,social,spring,,
+    ann,2026-03-03T09:00:00Z,affiliate,coupons,,
+    ann,2026-03-04T09:00:00Z,email,newsletter,,
+    ann,2026-03-04T10:00:00Z,,,A1,10.09
+    bob,2026-03-01T09:00:00Z,search,shoes,,
+    bob,2026-03-02T09:00:00Z,email,newsletter,,
+    bob,2026-03-02T10:00:00Z,,,B1,100.00
+    cho,2026-03-01T09:00:00Z,social,spring,,
+    cho,2026-03-01T10:00:00Z,,,C1,25.00
+    """
+  expected = """
+    customer,order,visited,channel,campaign,credit
+    ann,A1,2026-03-01T09:00:00Z,search,shoes,3.03
+    ann,A1,2026-03-02T09:00:00Z,social,spring,0.51
+    ann,A1,2026-03-03T09:00:00Z,affiliate,coupons,0.50
+    ann,A1,2026-03-04T09:00:00Z,email,newsletter,6.05
+    bob,B1,2026-03-01T09:00:00Z,search,shoes,33.33
+    bob,B1,2026-03-02T09:00:00Z,email,newsletter,66.67
+    cho,C1,2026-03-01T09:00:00Z,social,spring,25.00
+    """
+  expect run_under(policy, "split -", rows) == printed(expected)
+}
+
+test "a share of 0% has no row, and one that rounds to 0.00 has" with scenarios {
+  policy = "shares 0 100 0\n"
+  rows = """
+    ann,2026-03-01T09:00:00Z,search,shoes,,
+    ann,2026-03-02T09:00:00Z,social,spring,,
+    ann,2026-03-03T09:00:00Z,affiliate,coupons,,
+    ann,2026-03-04T09:00:00Z,email,newsletter,,
+    ann,2026-03-04T10:00:00Z,,,A1,0.01
+    bob,2026-03-01T09:00:00Z,search,shoes,,
+    bob,2026-03-02T09:00:00Z,email,newsletter,,
+    bob,2026-03-02T10:00:00Z,,,B1,50.01
+    """
+  expected = """
+    customer,order,visited,channel,campaign,credit
+    ann,A1,2026-03-02T09:00:00Z,social,spring,0.01
+    ann,A1,2026-03-03T09:00:00Z,affiliate,coupons,0.00
+    bob,B1,2026-03-01T09:00:00Z,search,shoes,25.01
+    bob,B1,2026-03-02T09:00:00Z,email,newsletter,25.00
+    """
+  expect run_under(policy, "split -", rows) == printed(expected)
+}
+
+test "compare shows a policy's own shares as an eighth correction" with scenarios {
+  policy = "unpaid organic 7d\nunpaid blog 2d\nadvertising sms 2d\nshares 20 20 60\n"
+  rows = """
+    ann,2026-03-01T09:00:00Z,search,shoes,,
+    ann,2026-03-02T09:00:00Z,sms,flash,,
+    ann,2026-03-02T09:10:00Z,sms,flash,,
+    ann,2026-03-03T08:00:00Z,organic,,,
+    ann,2026-03-03T09:00:00Z,,,A1,100.00
+    bob,2026-03-04T09:00:00Z,blog,,,
+    bob,2026-03-04T09:00:00Z,direct,,,
+    bob,2026-03-04T09:20:00Z,organic,,,
+    bob,2026-03-04T10:00:00Z,,,B1,50.00
+    cho,2026-03-01T09:00:00Z,sms,flash,,
+    cho,2026-03-02T09:00:00Z,blog,,,
+    cho,2026-03-06T09:00:00Z,,,C1,30.00
+    """
+  expected = """
+    3 orders, worth 180.00. The old routine accounts for 174.00.
+
+    Campaign           Old  Arithmetic  Double counting  Policy     New
+    flash            32.00       +3.00                .  +40.00   75.00
+    shoes            40.00           .                .  -15.00   25.00
+    (organic)        60.00           .                .  -30.00   30.00
+    (blog)           22.00       +3.00                .  -15.00   10.00
+    (direct)         20.00           .                .  -10.00   10.00
+    (unattributed)    0.00           .                .  +30.00   30.00
+    Total           174.00       +6.00                .       .  180.00
+
+    Campaign        Two visits  Rounding  Duplicates  Reloads  Windows  Repeats  Direct  Shares
+    flash                +3.00         .           .        .   -15.00        .  +30.00  +25.00
+    shoes                    .         .           .        .        .        .  +10.00  -25.00
+    (organic)                .         .           .        .        .        .  -40.00  +10.00
+    (blog)               +3.00         .           .        .   -15.00        .       .       .
+    (direct)                 .         .           .        .        .        .       .  -10.00
+    (unattributed)           .         .           .        .   +30.00        .       .       .
+    Total                +6.00         .           .        .        .        .       .       .
+
+    Correction  Cause            Orders changed  New rule
+    Two visits  Arithmetic                    1  two visits share all of a sale, and not 80%
+    Rounding    Arithmetic                    0  rounding neither loses nor invents a cent
+    Duplicates  Double counting               0  a record that was logged twice counts once
+    Reloads     Double counting               0  a reload is part of the visit before it
+    Windows     Policy                        1  a visit expires after its channel's window
+    Repeats     Policy                        0  a purchase uses up the visits before it
+    Direct      Policy                        1  unpaid visits give way to advertising
+    Shares      Policy                        2  a visit gets only what the policy gives its place
+    """
+  expect run_under(policy, "compare -", rows) == printed(expected)
+}
+
+test "explain says that a visit's place gets nothing" with scenarios {
+  policy = "shares 0 0 100\nunpaid organic 7d\n"
+  rows = """
+    ann,2026-03-01T09:00:00Z,search,shoes,,
+    ann,2026-03-02T09:00:00Z,email,newsletter,,
+    ann,2026-03-03T08:00:00Z,organic,,,
+    ann,2026-03-03T09:00:00Z,,,A1,200.00
+    """
+  expected = """
+    Order A1, worth 200.00, was placed by ann at 2026-03-03T09:00:00Z.
+
+    Visited               Channel  Campaign    Under the new rules
+    2026-03-01T09:00:00Z  search   shoes       nothing: a visit gets only what the policy gives its place
+    2026-03-02T09:00:00Z  email    newsletter  shares the sale
+    2026-03-03T08:00:00Z  organic              nothing: unpaid visits give way to advertising
+
+    Campaign       Old  Arithmetic  Double counting   Policy     New
+    newsletter   40.00           .                .  +160.00  200.00
+    shoes        80.00           .                .   -80.00    0.00
+    (organic)    80.00           .                .   -80.00    0.00
+    Total       200.00           .                .        .  200.00
+
+    Campaign    Two visits  Rounding  Duplicates  Reloads  Windows  Repeats  Direct   Shares
+    newsletter           .         .           .        .        .        .  +60.00  +100.00
+    shoes                .         .           .        .        .        .  +20.00  -100.00
+    (organic)            .         .           .        .        .        .  -80.00        .
+    Total                .         .           .        .        .        .       .        .
+    """
+  expect run_under(policy, "explain - A1", rows) == printed(expected)
+}

@@ -4,10 +4,20 @@ import ./journeys { Channel, Visit, is_within }
 
 pub const day = 24h
 
+pub type Percent = Int where 0 <= it <= 100
+
+// What the first visit gets, what those between get together, and what the last gets.
+pub data Shares { first: Percent, between: Percent, last: Percent }
+  where first + between + last == 100
+
+// These are the old routine's too, so every correction but Shares divides by them.
+pub const standard_shares = Shares { first: 40, between: 20, last: 40 }
+
 pub data Policy {
   // How long before a purchase one of a channel's visits can still earn credit.
   windows: Map<Channel, Duration>,
   reload_gap: Duration,
+  shares: Shares,
 }
 
 pub const defaults = Policy {
@@ -20,6 +30,7 @@ pub const defaults = Policy {
     (Channel.direct, day),
   ]),
   reload_gap: 30m,
+  shares: standard_shares,
 }
 
 pub fn Policy.channels(self) -> List<Channel> {

@@ -1,15 +1,18 @@
 // The text file in which the team sets its policy, with a line for each channel or setting.
 import ./journeys { Channel }
-import ./policies { Policy, day }
+import ./policies { Percent, Policy, Shares, day }
 
 pub table Problem  | message: Str {
-  unknown_line     | "a line should start with advertising, unpaid or reload"
+  unknown_line     | "a line should start with advertising, unpaid, reload or shares"
   bad_channel_line | "a channel needs just a name and a length, as in: advertising sms 2d"
   bad_reload_line  | "reload needs just a length, as in: reload 30m"
+  bad_shares_line  | "shares needs just three percentages, as in: shares 40 20 40"
   bad_name         | "a channel's name can have only a to z, 0 to 9, _ and -"
   reserved_name    | "a channel can't be called unattributed"
   changed_kind     | "the six built-in channels keep their kinds, and only direct is unpaid"
   bad_length       | "a length should be a whole number and m, h or d, from zero to 3650 days"
+  bad_percent      | "a share should be a whole number from 0 to 100"
+  bad_total        | "the shares should add up to 100"
   repeated_channel | "an earlier line has the same channel"
   repeated_setting | "an earlier line has the same setting"
 }
@@ -48,6 +51,17 @@ fn read_channel(name: Str, is_unpaid: Bool) -> Channel {
   if is_unpaid { :unpaid(Frozen.of("{name}")) } else { :advertising(Frozen.of("{name}")) }
 }
 
+fn read_percent(word: Str) -> Percent {
+  word.parse_digits_max(10, 100) else fail Problem.bad_percent
+}
+
+fn read_shares(words: [Str]) -> Shares {
+  percents = words.map(word => read_percent(word))
+  [first, between, last] = percents else fail Problem.bad_shares_line
+  if first + between + last != 100 { fail Problem.bad_total }
+  Shares { first, between, last }
+}
+
 // What has been read so far. The names are kept apart, since a channel may be called "reload".
 type Gathered {
   policy: Policy = policies.defaults,
@@ -68,6 +82,10 @@ fn Gathered.add(edit self, keyword: Str, values: [Str]) {
     "reload" => {
       [length] = values else fail Problem.bad_reload_line
       @policy.reload_gap = read_length(length)
+      @setting_names.add(keyword)
+    }
+    "shares" => {
+      @policy.shares = read_shares(values)
       @setting_names.add(keyword)
     }
     else => fail Problem.unknown_line

@@ -3,10 +3,15 @@ import ./policies { defaults }
 test "whatever isn't mentioned keeps its default" {
   expect parse("") == defaults
 
-  var expected = Policy { ..defaults, reload_gap: 5m }
+  var expected = Policy {
+    ..defaults,
+    reload_gap: 5m,
+    shares: Shares { first: 0, between: 30, last: 70 },
+  }
+
   expected.windows[:email] = 72h
   expected.windows[:direct] = 2h
-  expect parse("unpaid direct 2h\nreload 5m\nadvertising email 3d") == expected
+  expect parse("unpaid direct 2h\nshares 0 030 70\nreload 5m\nadvertising email 3d") == expected
 }
 
 test "new channels come after the six, by name, and may be called like a setting" {
@@ -54,6 +59,14 @@ test "the first bad line is refused with its number" {
     ("unpaid search 1d", :changed_kind),
     ("advertising direct 1d", :changed_kind),
     ("advertising search soon", :bad_length),
+    ("shares 50 50", :bad_shares_line),
+    ("shares 25 25 25 25", :bad_shares_line),
+    ("shares 40% 20% 40%", :bad_percent),
+    ("shares 60 -20 60", :bad_percent),
+    ("shares 40.0 20 40", :bad_percent),
+    ("shares 9223372036854775807 9223372036854775807 102", :bad_percent),
+    ("shares 33 33 33", :bad_total),
+    ("shares 100 1 0", :bad_total),
     ("advertising email 3d", :repeated_channel),
   ]
   for (row, problem) in cases {
@@ -67,11 +80,13 @@ test "the first bad line is refused with its number" {
 }
 
 test "a setting can't be given twice, even with its default" {
-  expect parse("reload 30m\nreload 30m") fails BadLine { line: 2, problem: :repeated_setting }
+  line = each("reload 30m", "shares 40 20 40")
+  expect parse("{line}\n{line}") fails BadLine { line: 2, problem: :repeated_setting }
 }
 
 test "a damaged policy is read or refused, and never panics" (position: u16, new_byte: u8?) {
-  var input = concat(["# Ours\nadvertising email 3650d\nunpaid direct 1h\nreload 5m\n"])
+  var input =
+    concat(["# Ours\nadvertising email 3650d\nunpaid direct 1h\nreload 5m\nshares 0 0 100"])
   index = Int(position) % input.size
   if new_byte is some(byte) { input[index] = byte } else { input.truncate(index) }
   _ = parse(input) catch _ {}

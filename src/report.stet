@@ -65,17 +65,14 @@ fn by_cause(comparison: Comparison) -> Text {
 }
 
 fn by_correction(comparison: Comparison) -> Text {
-  headings = Correction.all.map(correction => "{correction.title}")
-  campaign_table(
-    comparison,
-    headings,
-    line => Correction.all.map(step => change(line.change(step))),
-  )
+  listed = corrections.listed(comparison.policy)
+  headings = listed.map(correction => "{correction.title}")
+  campaign_table(comparison, headings, line => listed.map(step => change(line.change(step))))
 }
 
 fn legend(comparison: Comparison) -> Text {
   var rows: List<List<Text>> = [["Correction", "Cause", "Orders changed", "New rule"]]
-  for correction in Correction.all {
+  for correction in corrections.listed(comparison.policy) {
     changed = comparison.orders_changed_by(correction).with_commas()
     rule = correction.rule_under(comparison.policy)
     rows.push([correction.title, correction.cause.title, changed, rule])

@@ -1,50 +1,64 @@
 // Divides a sale among the visits that qualify for it.
 import ./journeys { Channel, Visit }
 import ./money { Amount, Money }
-import ./policies { Policy }
+import ./policies { Policy, Shares }
 
 // A credit with no visit is unattributed.
 pub data Credit { visit: Visit?, amount: Money }
 
-// The first and last visits each weigh twice as much as all those between, which gives them 40%
-// each. With none between, they get half each.
-fn weight(position: Int, count: Size) -> Int {
-  is_end = position == 0 or position == count - 1
-  if is_end and count > 2 { 2 * (count - 2) } else { 1 }
+// Each of the visits between weighs their whole percentage, so the ends are scaled up to match.
+fn weight(place: Int, count: Size, shares: Shares) -> Int {
+  if count == 1 or (count == 2 and shares.between == 100) { return 1 }
+  scale = max(count - 2, 1)
+  if place == 0 { return shares.first * scale }
+  if place == count - 1 { shares.last * scale } else { shares.between }
 }
 
-// Whether `cents` is less than a cent from its exact share of `value`, in the rule's own terms and
-// with no weights.
-pub spec fn is_fair_share(cents: Int, value: Int, position: Int, count: Int) -> Bool {
-  if count <= 2 { return -count < count * cents - value < count }
-  if position == 0 or position == count - 1 { return -100 < 100 * cents - 40 * value < 100 }
-  between = count - 2
-  -100 * between < 100 * between * cents - 20 * value < 100 * between
+// A place's exact share of a sale as a fraction, in the rule's own terms and with no weights.
+spec fn exact_share(place: Int, count: Int, shares: Shares) -> (Int, Int) {
+  if count <= 1 { return (1, 1) }
+  if count == 2 and shares.first == 0 and shares.last == 0 { return (1, 2) }
+  whole = if count == 2 { shares.first + shares.last } else { 100 }
+  if place == 0 { return (shares.first, whole) }
+  if place == count - 1 { return (shares.last, whole) }
+  (shares.between, 100 * (count - 2))
 }
 
-// `visits` is in order of time.
-pub fn split(value: Amount, visits: [Visit]) -> List<Credit> {
+pub spec fn has_share(place: Int, count: Int, shares: Shares) -> Bool {
+  exact_share(place, count, shares).0 > 0
+}
+
+// Whether `cents` is less than a cent from its exact share of `value`.
+pub spec fn is_fair_share(cents: Int, value: Int, place: Int, count: Int, shares: Shares) -> Bool {
+  (part, whole) = exact_share(place, count, shares)
+  -whole < whole * cents - part * value < whole
+}
+
+// `visits` is in order of time. One whose exact share is 0% gets no credit.
+pub fn split(value: Amount, visits: [Visit], shares: Shares) -> List<Credit> {
   claim result.sum(credit => credit.amount.units) == value.units
   claim every credit in result { credit.amount >= 0 }
   claim every credit in result {
     if credit.visit is some(visit) { visits.has(visit) } else { visits.is_empty() }
   }
 
-  claim result.size == max(visits.size, 1)
-  claim every at, credit in result { credit.visit == visits.get(at) }
+  spec count = max(visits.size, 1)
+  spec places = range_list(0, count).filter(place => has_share(place, count, shares))
+  claim result.size == places.size
+  claim every at, credit in result { credit.visit == visits.get(places[at]) }
   claim every at, credit in result {
-    is_fair_share(credit.amount.units, value.units, at, result.size)
+    is_fair_share(credit.amount.units, value.units, places[at], count, shares)
   }
 
   if visits.is_empty() { return [Credit { visit: none, amount: value }] }
-  weights = List.filled_by(visits.size, position => weight(position, visits.size))
-  amounts = Money(value).split_by_weights(weights) else panic("every weight is positive")
-  prove if visits.size <= 2 { weights.sum() == visits.size }
-  prove if visits.size > 2 { weights.sum() == 5 * (visits.size - 2) } by {
-    sum_bounds(weights[1..visits.size - 1], weight => weight, 1, 1)
+  weights = List.filled_by(visits.size, place => weight(place, visits.size, shares))
+  amounts = Money(value).split_by_weights(weights) else panic("some weight is positive")
+  var credits = List<Credit>()
+  for place, visit in visits {
+    if weights[place] > 0 { credits.push(Credit { visit, amount: amounts[place] }) }
   }
 
-  List.filled_by(visits.size, at => Credit { visit: visits[at], amount: amounts[at] })
+  credits
 }
 
 // Whose line a credit goes on. A campaign may run on several channels.
