@@ -20,6 +20,7 @@ type Command =
   | invent(Invention)  // print made-up journeys as CSV
   | compare(file: cli.FileOrDash, Rules)  // explain each campaign's change from the old routine
   | explain(file: cli.FileOrDash, order: Text, Rules)  // show what happened to one order
+  | policy  // print the default policy, in the form that --policy reads
   | split(file: cli.FileOrDash, Rules)  // print each order's new credits as CSV
 
 data Invention {
@@ -79,6 +80,7 @@ fn run(command: Command, add: fn([u8]) fails io.Error) {
       policy = read_policy(rules)
       add(explain(read_journeys(file, policy), id, policy))
     }
+    :policy => add(policy_file.write(policies.defaults))
     :split(file, rules) => {
       policy = read_policy(rules)
       credit_sheet.write(read_journeys(file, policy), policy, add)

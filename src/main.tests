@@ -519,3 +519,24 @@ test "explain says that a visit's place gets nothing" with scenarios {
     """
   expect run_under(policy, "explain - A1", rows) == printed(expected)
 }
+
+test "policy prints the defaults, which change no answer, and nor does an empty policy"
+    with scenarios {
+  expected = """
+    advertising search 30d
+    advertising affiliate 30d
+    advertising email 14d
+    advertising social 7d
+    advertising display 1d
+    unpaid direct 1d
+    reload 30m
+    shares 40 20 40
+    """
+  with_tool(() => {
+    expect run_command("policy") == printed(expected)
+    write_file("team.txt", each("", expected))
+    for command in ["split example.csv", "compare example.csv", "explain example.csv G1"] {
+      expect run_command("{command} --policy team.txt") == run_command(command)
+    }
+  })
+}

@@ -104,3 +104,22 @@ pub fn parse(bytes: [u8]) -> Policy {
 
   gathered.policy
 }
+
+// Uses the largest unit that's exact.
+fn write_length(length: Duration) -> Text {
+  unit = Unit.all.first_where(each => length.round_down(each.length) == length)
+    else panic("a length is a whole number of minutes")
+  "{length / unit.length}{unit.name}"
+}
+
+// Returns a line for every channel and setting, for `parse` to read.
+pub fn write(policy: Policy) -> Text {
+  var text = ""
+  for channel in policy.channels() {
+    kind = if channel.is_unpaid() { "unpaid" } else { "advertising" }
+    text += "{kind} {channel.name()} {write_length(policy.windows[channel])}\n"
+  }
+
+  text += "reload {write_length(policy.reload_gap)}\n"
+  text + "shares {policy.shares.first} {policy.shares.between} {policy.shares.last}\n"
+}

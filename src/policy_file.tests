@@ -91,3 +91,10 @@ test "a damaged policy is read or refused, and never panics" (position: u16, new
   if new_byte is some(byte) { input[index] = byte } else { input.truncate(index) }
   _ = parse(input) catch _ {}
 }
+
+test "a policy reads back as it was written" (minutes: u16, hours: u16, shares: Shares) {
+  var policy = Policy { ..defaults, reload_gap: 1m * minutes, shares }
+  policy.windows[:unpaid(Frozen.of("organic"))] = 1h * hours
+  policy.windows[:advertising(Frozen.of("sms"))] = 1m * minutes
+  expect parse(write(policy)) == policy
+}
