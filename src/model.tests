@@ -1,7 +1,7 @@
 // Checks the commands' output against a slow model, which is written from the rules in README.md
 // and calls none of the program's code.
 import csv
-import server/scenarios { run_command }
+import server/scenarios { run_command, write_file }
 import ./main
 
 // Times are counted in nanoseconds.
@@ -12,14 +12,89 @@ const day = 24 * 60 * minute
 // often.
 type Customer = ann | bob
 
-// These are in the order that breaks ties.
-table Source | channel: Str | campaign: Str | window: Int {
+// These are in the order that breaks ties. Those with no window by default are added by a policy.
+table Source | channel: Str | campaign: Str | window: Int? {
   typed      | "direct"     | ""            | day
+  blog       | "blog"       | ""            | none
+  organic    | "organic"    | ""            | none
   a_found    | "search"     | "a"           | 30 * day
   a_sent     | "email"      | "a"           | 14 * day
+  a_pushed   | "app"        | "a"           | none
+  a_texted   | "sms"        | "a"           | none
   b          | "display"    | "b"           | day
   c          | "social"     | "c"           | 7 * day
   d          | "affiliate"  | "d"           | 30 * day
+}
+
+fn Source.is_unpaid(self) -> Bool { @campaign.is_empty() }
+
+table Length | word: Str | nanos: Int {
+  instant    | "0h"      | 0
+  brief      | "1m"      | minute
+  usual      | "30m"     | 30 * minute
+  daily      | "24h"     | day
+  weekly     | "7d"      | 7 * day
+  longest    | "3650d"   | 3650 * day
+}
+
+table Percent | number: Int {
+  nothing     | 0
+  least       | 1
+  third       | 33
+  usual       | 40
+  half        | 50
+  everything  | 100
+}
+
+// What a team's policy file mentions.
+data Team {
+  windows: [Length?; Source.all.size] = [none; Source.all.size],
+  reload: Length? = none,
+  ends: (Percent, Percent)? = none,
+  is_reversed: Bool = false,
+}
+
+const usual_shares = [40, 20, 40]
+
+fn Team.window(self, source: Source) -> Int? { @windows[Int(source)]?.nanos else source.window }
+fn Team.gap(self) -> Int { @reload?.nanos else (30 * minute) }
+
+fn Team.step_count(self) -> Int {
+  if @shares() == usual_shares { 7 } else { 8 }
+}
+
+fn Team.shares(self) -> [Int; 3] {
+  (first, wanted) = @ends else return usual_shares
+  last = min(wanted.number, 100 - first.number)
+  [first.number, 100 - first.number - last, last]
+}
+
+fn Team.file(self) -> Text {
+  var lines = List<Text>()
+  for source in Source.all {
+    kind = if source.is_unpaid() { "unpaid" } else { "advertising" }
+    if @windows[Int(source)] is some(length) { lines.push("{kind} {source.channel} {length.word}") }
+  }
+
+  if @reload is some(length) { lines.push("reload {length.word}") }
+  if @ends is not none {
+    lines.push("shares {@shares().map(share => "{share}").join(" ")}")
+  }
+
+  if @is_reversed { lines.reverse() }
+  lines.join("\n")
+}
+
+// Moves the visits on channels that the policy doesn't have to ones that it does.
+fn Team.accepted(self, log: [Logged]) -> List<Logged> {
+  known = Source.all.filter(source => @window(source) is not none)
+  log.map(row => {
+    if known.has(row.source) {
+      row
+    } else {
+      Logged { ..row, source: known[Int(row.source) % known.size] }
+    }
+  })
 }
 
 table Day   | number: Int {
@@ -44,7 +119,7 @@ data Logged { customer: Customer, when: When, source: Source }
 data Sale { customer: Customer, when: When, cents: u16 }
 
 fn Logged.name(self) -> Text {
-  if @source == :typed { "(direct)" } else { @source.campaign }
+  if @source.is_unpaid() { "({@source.channel})" } else { @source.campaign }
 }
 
 fn When.nanos(self) -> Int { @day.number * day + @minute.number * minute + @nanosecond }
@@ -73,36 +148,52 @@ fn records_of(log: [Logged], customer: Customer) -> List<Logged> {
 }
 
 // The records that share a sale once this many of the rules have been brought in.
-fn counted(log: [Logged], sales: [Sale], sale: Sale, rules: Int) -> List<Logged> {
+fn counted(team: Team, log: [Logged], sales: [Sale], sale: Sale, rules: Int) -> List<Logged> {
   bought = sale.when.nanos()
   own = records_of(log, sale.customer)
   var kept = List<Logged>()
   for row in own {
     came = row.when.nanos()
     is_reload =
-      own.any(other => other.source == row.source and 0 < came - other.when.nanos() <= 30 * minute)
+      own.any(other => other.source == row.source and 0 < came - other.when.nanos() <= team.gap())
     is_spent =
       sales.any(other => other.customer == sale.customer and came <= other.when.nanos() < bought)
-    objections = [kept.has(row), is_reload, bought - came > row.source.window, is_spent]
+    window = team.window(row.source) else panic("the policy has the channel")
+    objections = [kept.has(row), is_reload, bought - came > window, is_spent]
     if came <= bought and not objections.first_items(rules).has(true) { kept.push(row) }
   }
 
-  if rules == 5 and kept.any(row => row.source != :typed) {
-    kept.retain(row => row.source != :typed)
+  if rules == 5 and kept.any(row => not row.source.is_unpaid()) {
+    kept.retain(row => not row.source.is_unpaid())
   }
 
   kept
 }
 
+// Each visit's exact part of a sale, out of the sum of them all.
+fn parts_of(count: Int, shares: [Int; 3]) -> List<Int> {
+  [first, between, last] = shares
+  if count <= 1 or (count == 2 and first + last == 0) { return List.filled(count, 1) }
+  if count == 2 { return [first, last] }
+  var parts = List.filled(count, between)
+  parts[0] = first * (count - 2)
+  parts[count - 1] = last * (count - 2)
+  parts
+}
+
+fn earners_among(rows: [Logged], shares: [Int; 3]) -> List<Logged> {
+  parts = parts_of(rows.size, shares)
+  rows.filter(row => parts[rows.find(row) else panic("it's one of the rows")] > 0)
+}
+
 // Each share is rounded down, and then the cents that are left go to whoever is owed the most.
-fn shares_of(cents: Int, rows: [Logged]) -> List<(Text, Int)> {
+fn shares_of(cents: Int, left: [Logged], shares: [Int; 3] = usual_shares) -> List<(Text, Int)> {
+  if left.is_empty() { return [("(unattributed)", cents)] }
+  rows = earners_among(left, shares)
   count = rows.size
-  if count == 0 { return [("(unattributed)", cents)] }
-  whole = 100 * max(count - 2, 1)
-  exact = List.filled_by(count, at => {
-    if count <= 2 { return cents * whole / count }
-    if at == 0 or at == count - 1 { cents * whole * 40 / 100 } else { cents * 20 }
-  })
+  parts = parts_of(left.size, shares).filter(part => part > 0)
+  whole = parts.sum()
+  exact = parts.map(part => cents * part)
 
   var paid = exact.map(share => share / whole)
   while paid.sum() < cents {
@@ -125,12 +216,14 @@ fn old_shares_of(cents: Int, rows: [Logged]) -> List<(Text, Int)> {
   })
 }
 
-// Who is paid for a sale by the old routine, and then after each of the seven corrections.
-fn stages_of(log: [Logged], sales: [Sale], sale: Sale) -> List<List<(Text, Int)>> {
-  records = counted(log, sales, sale, 0)
+// Who is paid for a sale by the old routine, and then after each of the eight corrections.
+fn stages_of(team: Team, log: [Logged], sales: [Sale], sale: Sale) -> List<List<(Text, Int)>> {
+  records = counted(team, log, sales, sale, 0)
   old_shares = old_shares_of(sale.cents, records)
-  new_shares = List.filled_by(6, rules => shares_of(sale.cents, counted(log, sales, sale, rules)))
-  [old_shares, if records.size == 2 { new_shares[0] } else { old_shares }] + new_shares
+  new_shares =
+    List.filled_by(6, rules => shares_of(sale.cents, counted(team, log, sales, sale, rules)))
+  final = shares_of(sale.cents, counted(team, log, sales, sale, 5), team.shares())
+  [old_shares, if records.size == 2 { new_shares[0] } else { old_shares }] + new_shares + [final]
 }
 
 fn paid_to(name: Str, shares: [(Text, Int)]) -> Int {
@@ -138,12 +231,12 @@ fn paid_to(name: Str, shares: [(Text, Int)]) -> Int {
 }
 
 // Each line's credit at each stage, in the order that a report has them.
-fn lines_of(orders: [List<List<(Text, Int)>>]) -> List<(Text, [Int; 8])> {
-  var totals = Map<Text, [Int; 8]>(), total = [0; 8]
+fn lines_of(orders: [List<List<(Text, Int)>>]) -> List<(Text, [Int; 9])> {
+  var totals = Map<Text, [Int; 9]>(), total = [0; 9]
   for stages in orders {
     for stage, shares in stages {
       for (name, cents) in shares {
-        totals.get_or_insert(name, [0; 8])[stage] += cents
+        totals.get_or_insert(name, [0; 9])[stage] += cents
         total[stage] += cents
       }
     }
@@ -151,7 +244,7 @@ fn lines_of(orders: [List<List<(Text, Int)>>]) -> List<(Text, [Int; 8])> {
 
   var lines = totals.map((name, amounts) => (name, amounts))
   lines.sort_by(
-    ((name, amounts)) => (name == "(unattributed)", name == "(direct)", -amounts[7], name[..])
+    ((name, amounts)) => (name == "(unattributed)", name.starts_with("("), -amounts[8], name[..])
   )
   lines.push(("Total", total))
   lines
@@ -162,10 +255,12 @@ fn cents_in(cell: Str) -> Int {
   cell.replace(",", "").replace(".", "").to_int() else panic("{cell} isn't an amount")
 }
 
-fn output_of(command: Str, file: Str) -> Text {
+fn output_of(team: Team, command: Str, file: Str) -> Text {
   var output = ""
   scenarios.run(main.main, autostart: false, () => {
-    result = run_command(command, input: file)
+    write_file("team.txt", team.file())
+    option = if team == Team {} { "" } else { " --policy team.txt" }
+    result = run_command(command + option, input: file)
     expect result.exit_code == 0
     output = result.stdout
   })
@@ -173,14 +268,15 @@ fn output_of(command: Str, file: Str) -> Text {
   output
 }
 
-test "split agrees with the model" (log: List<Logged>, sales: List<Sale>) with scenarios {
-  rows = csv.rows(output_of("split -", file_of(log, sales)), ',')[1..]
+fn check_split(team: Team, log: [Logged], sales: [Sale]) {
+  rows = csv.rows(output_of(team, "split -", file_of(log, sales)), ',')[1..]
   var row_count = 0
   for id, sale in sales {
     printed = rows.filter(row => row[0] == sale.customer.name and row[1] == "{id}")
-    earning = counted(log, sales, sale, 5)
-    expect printed.map(row => (row[4], cents_in(row[5]))) == shares_of(sale.cents, earning)
-    for at, visit in earning {
+    left = counted(team, log, sales, sale, 5)
+    expect printed.map(row => (row[4], cents_in(row[5])))
+      == shares_of(sale.cents, left, team.shares())
+    for at, visit in earners_among(left, team.shares()) {
       expect printed[at][2] == visit.when.cell() and printed[at][3] == visit.source.channel
     }
 
@@ -201,29 +297,30 @@ fn amounts_in(printed: Str) -> List<(Text, List<Int>)> {
   cells_of(printed).map(row => (row[0], row[1..].map(cell => cents_in(cell))))
 }
 
-fn expect_tables(by_cause: Str, by_correction: Str, lines: [(Text, [Int; 8])]) {
+fn expect_tables(team: Team, by_cause: Str, by_correction: Str, lines: [(Text, [Int; 9])]) {
   expect amounts_in(by_cause) == lines.map(((name, at)) => {
-    cells: List<Int> = [at[0], at[2] - at[0], at[4] - at[2], at[7] - at[4], at[7]]
+    cells: List<Int> = [at[0], at[2] - at[0], at[4] - at[2], at[8] - at[4], at[8]]
     (name, cells)
   })
 
-  expect amounts_in(by_correction)
-    == lines.map(((name, at)) => (name, List.filled_by(7, step => at[step + 1] - at[step])))
+  expect amounts_in(by_correction) == lines.map(
+    ((name, at)) => (name, List.filled_by(team.step_count(), step => at[step + 1] - at[step]))
+  )
 }
 
-test "compare agrees with the model" (log: List<Logged>, sales: List<Sale>) with scenarios {
-  orders = sales.map(sale => stages_of(log, sales, sale))
+fn check_compare(team: Team, log: [Logged], sales: [Sale]) {
+  orders = sales.map(sale => stages_of(team, log, sales, sale))
   lines = lines_of(orders)
-  output = output_of("compare -", file_of(log, sales))
+  output = output_of(team, "compare -", file_of(log, sales))
   [summary, by_cause, by_correction, legend] =
     output.split_text("\n\n").list() else panic("a report has four parts")
-  expect_tables(by_cause, by_correction, lines)
+  expect_tables(team, by_cause, by_correction, lines)
 
   [count, _, _, worth, .., old_total] = summary.words().list() else panic("the summary is short")
   expect count.to_int() == sales.size and cents_in(worth) == sales.sum(sale => Int(sale.cents))
   expect cents_in(old_total) == lines[lines.size - 1].1[0]
 
-  changed = List.filled_by(7, step => orders.count(stages => {
+  changed = List.filled_by(team.step_count(), step => orders.count(stages => {
     lines.any(((name, _)) => paid_to(name, stages[step]) != paid_to(name, stages[step + 1]))
   }))
 
@@ -231,32 +328,47 @@ test "compare agrees with the model" (log: List<Logged>, sales: List<Sale>) with
 }
 
 // What `explain` should say of a record, which has `earlier` above it.
-fn fate_of(row: Logged, earlier: [Logged], log: [Logged], sales: [Sale], sale: Sale) -> Text {
+fn fate_of(
+  team: Team,
+  row: Logged,
+  earlier: [Logged],
+  log: [Logged],
+  sales: [Sale],
+  sale: Sale,
+) -> Text {
+  adds_unpaid = team.window(:blog) is not none or team.window(:organic) is not none
   reasons = [
     "it came after the purchase",
     "a record that was logged twice counts once",
     "a reload is part of the visit before it",
     "a visit expires after its channel's window",
     "a purchase uses up the visits before it",
-    "direct arrivals give way to advertising",
+    if adds_unpaid {
+      "unpaid visits give way to advertising"
+    } else {
+      "direct arrivals give way to advertising"
+    },
   ]
   for rules, reason in reasons {
-    if counted(log, sales, sale, rules).count(kept => kept == row)
+    if counted(team, log, sales, sale, rules).count(kept => kept == row)
         <= earlier.count(seen => seen == row) {
       return "nothing: {reason}"
     }
   }
 
-  "shares the sale"
+  if earners_among(counted(team, log, sales, sale, 5), team.shares()).has(row) {
+    "shares the sale"
+  } else {
+    "nothing: a visit gets only what the policy gives its place"
+  }
 }
 
-test "explain agrees with the model" (log: List<Logged>, others: List<Sale>, sale: Sale)
-    with scenarios {
+fn check_explain(team: Team, log: [Logged], others: [Sale], sale: Sale) {
   sales = others + [sale]
-  output = output_of("explain - {others.size}", file_of(log, sales))
+  output = output_of(team, "explain - {others.size}", file_of(log, sales))
   [_, records, by_cause, by_correction] =
     output.split_text("\n\n").list() else panic("an explanation has four parts")
-  expect_tables(by_cause, by_correction, lines_of([stages_of(log, sales, sale)]))
+  expect_tables(team, by_cause, by_correction, lines_of([stages_of(team, log, sales, sale)]))
 
   own = records_of(log, sale.customer)
   expect cells_of(records) == List.filled_by(own.size, at => {
@@ -265,8 +377,49 @@ test "explain agrees with the model" (log: List<Logged>, others: List<Sale>, sal
       row.when.cell(),
       row.source.channel,
       row.source.campaign,
-      fate_of(row, own[..at], log, sales, sale),
+      fate_of(team, row, own[..at], log, sales, sale),
     ]
     cells.filter(cell => not cell.is_empty())
   })
+}
+
+test "split agrees with the model" (team: Team, log: List<Logged>, sales: List<Sale>)
+    with scenarios {
+  for each_team in [Team {}, team] { check_split(each_team, each_team.accepted(log), sales) }
+}
+
+test "compare agrees with the model" (team: Team, log: List<Logged>, sales: List<Sale>)
+    with scenarios {
+  for each_team in [Team {}, team] { check_compare(each_team, each_team.accepted(log), sales) }
+}
+
+test "explain agrees with the model" (team: Team, log: List<Logged>, others: List<Sale>, sale: Sale)
+    with scenarios {
+  for each_team in [Team {}, team] {
+    check_explain(each_team, each_team.accepted(log), others, sale)
+  }
+}
+
+// The first few of Old, Arithmetic and Double counting, for each line that has any of them.
+fn first_columns(team: Team, file: Str, count: Size) -> List<(Text, List<Int>)> {
+  by_cause = output_of(team, "compare -", file).split_text("\n\n").list()[1]
+  amounts_in(by_cause)
+    .map(((name, cells)) => (name, copy cells[..count]))
+    .filter(((_, cells)) => cells.any(cell => cell != 0))
+    .sorted()
+}
+
+test "a policy can't move the columns that come before its own rules" (
+  team: Team,
+  other: Team,
+  log: List<Logged>,
+  sales: List<Sale>,
+) with scenarios {
+  file = file_of(
+    log.filter(row => [team, other].all(each => each.window(row.source) is not none)),
+    sales,
+  )
+  expect first_columns(team, file, 2) == first_columns(other, file, 2)
+  expect first_columns(team, file, 3)
+    == first_columns(Team { ..other, reload: team.reload }, file, 3)
 }
