@@ -73,7 +73,17 @@ pub fn shortlist(journey: Journey, order: Order, policy: Policy) -> Shortlist {
   claim is_in_order(result.distinct) and is_in_order(result.merged) and is_in_order(result.recent)
   claim is_in_order(result.unspent) and is_in_order(result.remaining)
 
-  apply_rules(journey.records, previous_purchase(journey.orders, order.time), order.time, policy)
+  previous = previous_purchase(journey.orders, order.time)
+  visits = apply_rules(journey.records, previous, order.time, policy)
+  prove every visit: Visit {
+    visits.unspent.has(visit) == qualifies(visit, journey, order, policy)
+  }
+
+  prove visits.unspent.all(other => other.channel.is_unpaid()) == every other in journey.records {
+    other.channel.is_unpaid() or not qualifies(other, journey, order, policy)
+  }
+
+  visits
 }
 
 fn apply_rules(
@@ -109,14 +119,17 @@ fn apply_rules(
   Shortlist { logged, distinct, merged, recent, unspent, remaining }
 }
 
-// A customer's visits, which are the same whichever order is being split.
-pub fn merged_visits(journey: Journey, policy: Policy) -> List<Visit> {
-  claim is_in_order(result)
-  claim every visit: Visit {
-    result.has(visit)
+pub spec fn is_merged(visits: [Visit], journey: Journey, policy: Policy) -> Bool {
+  is_in_order(visits) and every visit: Visit {
+    visits.has(visit)
       == (journey.records.has(visit)
         and not merging.is_reload(visit, journey.records, policy.reload_gap))
   }
+}
+
+// A customer's visits, which are the same whichever order is being split.
+pub fn merged_visits(journey: Journey, policy: Policy) -> List<Visit> {
+  claim is_merged(result, journey, policy)
 
   merging.without_reloads(merging.without_duplicates(journey.records), policy.reload_gap)
 }
@@ -143,12 +156,25 @@ pub fn credits_among(
   order: Order,
   policy: Policy,
 ) -> List<Credit> {
-  proved require merged == merged_visits(journey, policy)
+  proved require is_merged(merged, journey, policy)
   claim result == credits(journey, order, policy)
 
   previous = previous_purchase(journey.orders, order.time)
   unspent = visits_between(merged, previous, order.time)
     .filter(visit => policy.is_in_window(visit, order.time))
+  prove every visit: Visit {
+    unspent.has(visit) == qualifies(visit, journey, order, policy)
+  }
+
+  prove is_in_order(unspent)
+  prove if shortlist(journey, order, policy) returns listed { unspent == listed.unspent } by {
+    same_members_sorted(
+      unspent,
+      shortlist(journey, order, policy).unspent,
+      (a, b) => a.is_before(b),
+    )
+  }
+
   shares.split(order.value, preferring_advertising(unspent), policy.shares)
 }
 
@@ -183,8 +209,7 @@ pub spec fn remains(visit: Visit, journey: Journey, order: Order, policy: Policy
 
 // A visit that remains earns unless the policy gives its place 0%.
 pub spec fn earns(visit: Visit, journey: Journey, order: Order, policy: Policy) -> Bool {
-  remaining = shortlist(journey, order, policy).remaining
-  remaining.find(visit) is some(place) and shares.has_share(place, remaining.size, policy.shares)
+  shares.is_paid(visit, shortlist(journey, order, policy).remaining, policy.shares)
 }
 
 // The new result for one of a journey's orders.
@@ -212,7 +237,7 @@ pub fn credits(journey: Journey, order: Order, policy: Policy) -> List<Credit> {
       == if earns(visit, journey, order, policy) { 1 } else { 0 }
   }
 
-  // They're in order of time, so the larger shares go to the earliest and the latest.
+  // They're in order of time, so the first and last shares go to the earliest and the latest.
   claim every at in 1..result.size {
     result[at - 1].visit is some(earlier)
       and result[at].visit is some(later)
@@ -222,9 +247,9 @@ pub fn credits(journey: Journey, order: Order, policy: Policy) -> List<Credit> {
 
   spec remaining = shortlist(journey, order, policy).remaining
   claim every credit in result {
-    every place, visit in remaining {
-      credit.visit != visit
-        or shares.is_fair_share(
+    remaining.is_empty() or any place, visit in remaining {
+      credit.visit == visit
+        and shares.is_fair_share(
           credit.amount.units, order.value.units, place, remaining.size, policy.shares,
         )
     }

@@ -63,14 +63,10 @@ fn split(value: Amount, visits: [Visit]) -> Tally {
   tally(shares.split(value, visits, standard_shares))
 }
 
-// Whether a tally holds what the old routine answered, and nothing else.
-spec fn is_old_answer(totals: Tally, answer: Map<Text, Money>, value: Amount) -> Bool {
-  every earner: Earner {
-    totals.get(earner) == match legacy.campaign_for(earner) {
-      some(campaign) => answer.get(campaign)
-      none => if answer.is_empty() { Money(value) } else { none }
-    }
-  }
+// What the old routine's answer gives the earner who goes by this name, or else nobody.
+spec fn old_credit(campaign: Text?, answer: Map<Text, Money>, value: Amount) -> Money? {
+  if campaign is some(name) { return answer.get(name) }
+  if answer.is_empty() { Money(value) } else { none }
 }
 
 fn old_campaign(record: Visit) -> Text {
@@ -82,7 +78,11 @@ fn old_campaign(record: Visit) -> Text {
 // nothing of a sale that has no visit, which is shown as unattributed.
 fn ask_old_routine(journey: Journey, order: Order) -> Tally {
   claim if succeeds {
-    last Legacy.split_sale returned given and is_old_answer(result, given, order.value)
+    last Legacy.split_sale returned given and every earner: Earner {
+      if legacy.campaign_for(earner) returns campaign {
+        result.get(earner) == old_credit(campaign, given, order.value)
+      }
+    }
   }
 
   records = journey.records.map(record => Record {
@@ -91,7 +91,9 @@ fn ask_old_routine(journey: Journey, order: Order) -> Tally {
   })
 
   answer = Legacy.split_sale(records, order.time.to_parts(), order.value)
-  if answer.is_empty() { return split(order.value, []) }
+  if answer.is_empty() {
+    return Map.of_pairs([(Earner.unattributed, Money(order.value))])
+  }
 
   var totals = Tally()
   for campaign, amount in answer {
@@ -189,7 +191,11 @@ pub fn stages(journey: Journey, order: Order, policy: Policy) -> [Tally; stage_c
   }
 
   claim if succeeds {
-    last Legacy.split_sale returned answer and is_old_answer(result[0], answer, order.value)
+    last Legacy.split_sale returned answer and every earner: Earner {
+      if legacy.campaign_for(earner) returns campaign {
+        result[0].get(earner) == old_credit(campaign, answer, order.value)
+      }
+    }
   }
 
   claim if succeeds {
@@ -300,6 +306,11 @@ pub fn fates(journey: Journey, order: Order, policy: Policy) -> List<Fate> {
   unspent = Set.of(visits.unspent)
   remaining = Set.of(visits.remaining)
   earning = Set.of(attribution.credits(journey, order, policy).filter_map(credit => credit.visit))
+  prove every visit: Visit {
+    earning.has(visit) == attribution.earns(visit, journey, order, policy)
+  }
+
+  prove every visit: Visit { not earning.has(visit) or remaining.has(visit) }
   all = List.filled_by(journey.records.size, at => {
     record = journey.records[at]
     if record.time > order.time { return Fate.after_purchase }
