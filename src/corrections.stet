@@ -74,6 +74,14 @@ fn old_campaign(record: Visit) -> Text {
     else panic("a visit has an earner")
 }
 
+// The old routine sorts by time and then by this name, so it never reverses two records. The
+// journey file gives a campaign to just the advertising visits.
+pub proof fn old_routine_keeps_the_order(a: Visit, b: Visit) {
+  require a.campaign.is_empty() == a.channel.is_unpaid()
+  require b.campaign.is_empty() == b.channel.is_unpaid()
+  claim if a.time == b.time and a.is_before(b) { old_campaign(a) <= old_campaign(b) }
+}
+
 // The old routine gets all of the customer's records, and picks from them by itself. It says
 // nothing of a sale that has no visit, which is shown as unattributed.
 fn ask_old_routine(journey: Journey, order: Order) -> Tally {
@@ -161,6 +169,27 @@ pub spec fn cents_after(
     .sum(credit => if credit.earner() == earner { credit.amount.units } else { 0 })
 }
 
+// No policy moves the arithmetic, and only its reload gap moves the double counting. Old and Two
+// visits also depend on the Python, which `stages` asks the same question under any policy.
+pub proof fn policy_moves_only_its_own_columns(
+  journey: Journey,
+  order: Order,
+  a: Policy,
+  b: Policy,
+) {
+  claim attribution.shortlist(journey, order, a).logged
+    == attribution.shortlist(journey, order, b).logged
+  claim if attribution.shortlist(journey, order, a) returns _
+      and attribution.shortlist(journey, order, b) returns _ {
+    every correction: Correction {
+      if correction.cause == :arithmetic
+          or (correction.cause == :double_counting and a.reload_gap == b.reload_gap) {
+        credits_after(correction, journey, order, a) == credits_after(correction, journey, order, b)
+      }
+    }
+  }
+}
+
 // Whether none of the records is a duplicate or a reload.
 spec fn counts_nothing_twice(records: [Visit], policy: Policy) -> Bool {
   every record in records {
@@ -219,6 +248,13 @@ pub fn stages(journey: Journey, order: Order, policy: Policy) -> [Tally; stage_c
         (result[stage].get(earner) else 0).units
           == cents_after(Correction.all[stage - 1], earner, journey, order, policy)
       }
+    }
+  }
+
+  // A correction that a report leaves out has changed nothing.
+  claim if succeeds {
+    every correction: Correction {
+      listed(policy).has(correction) or result[Int(correction) + 1] == result[Int(correction)]
     }
   }
 
