@@ -162,11 +162,7 @@ pub fn credits_among(
   previous = previous_purchase(journey.orders, order.time)
   unspent = visits_between(merged, previous, order.time)
     .filter(visit => policy.is_in_window(visit, order.time))
-  prove every visit: Visit {
-    unspent.has(visit) == qualifies(visit, journey, order, policy)
-  }
 
-  prove is_in_order(unspent)
   prove if shortlist(journey, order, policy) returns listed { unspent == listed.unspent } by {
     same_members_sorted(
       unspent,

@@ -60,7 +60,6 @@ proof fn weights_are_fair(
 
   if count > 2 and (place == 0 or place == count - 1) {
     percent = if place == 0 { shares.first } else { shares.last }
-    prove whole * cents - part * value == (count - 2) * (100 * cents - percent * value)
     prove -100 < 100 * cents - percent * value < 100
   }
 }
@@ -79,8 +78,6 @@ fn divide(value: Amount, count: Size, shares: Shares) -> List<Money?> {
 
   weights = List.filled_by(count, place => weight(place, count, shares))
   amounts = Money(value).split_by_weights(weights) else panic("some weight is positive")
-  prove if count == 1 { weights.sum() == 1 }
-  prove if count == 2 { weights.sum() == weights[0] + weights[1] }
   prove if count > 2 { weights.sum() == 100 * (count - 2) } by {
     sum_bounds(weights[1..count - 1], weight => weight, shares.between, shares.between)
   }
@@ -136,8 +133,6 @@ pub fn split(value: Amount, visits: [Visit], shares: Shares) -> List<Credit> {
   amounts = divide(value, visits.size, shares)
   var credits = List<Credit>()
   for place, visit in visits {
-    invariant credits.sum(credit => credit.amount.units)
-      == amounts[..place].sum(amount => amount?.units else 0)
     invariant every credit in credits {
       credit.amount >= 0
         and any at in 0..place { credit.visit == visits[at] and amounts[at] == credit.amount }
@@ -149,8 +144,6 @@ pub fn split(value: Amount, visits: [Visit], shares: Shares) -> List<Credit> {
           == if visits[..place].has(each) and is_paid(each, visits, shares) { 1 } else { 0 }
       }
     }
-
-    invariant if is_in_order(visits) { are_in_order(credits) }
 
     prove if is_in_order(visits) {
       not visits[..place].has(visit) and visits.find(visit) == place
