@@ -41,36 +41,70 @@ also too old, the earlier one gets the change.
 
 The file is a CSV with the columns `customer`, `time`, `channel`, `campaign`, `order` and `value`,
 as in [examples/journeys.csv](examples/journeys.csv). A visit's row has a channel and a campaign
-(none for `direct`), and an order's row has an order and a value. Times are RFC 3339, and are
-compared to the nanosecond.
+(none for an unpaid channel, such as `direct`), and an order's row has an order and a value. Times
+are RFC 3339, and are compared to the nanosecond.
 
-The exit code is 1 for a bad file or an unknown order, 2 for a wrong argument or a file that can't
-be read, 3 if output was lost, and 4 if no correction explains one of the old routine's answers.
+The exit code is 1 for a bad file, a bad policy or an unknown order, 2 for a wrong argument or a
+file that can't be read, 3 if output was lost, and 4 if no correction explains one of the old
+routine's answers.
 
 ## The new rules
 1. **Duplicates.** Identical visit records count once.
-2. **Reloads.** A record at most 30 minutes after another of the same customer, channel and campaign
-   is part of the same visit, which keeps the time of its first record.
-3. **Windows.** A visit can earn for 30 days if it's `search` or `affiliate`, 14 if `email`, 7 if
-   `social`, and 1 if `display` or `direct`. A visit after the purchase can't earn.
+2. **Reloads.** A record at most the reload gap after another of the same customer, channel and
+   campaign is part of the same visit, which keeps the time of its first record.
+3. **Windows.** A visit can earn for as long as its channel's window. A visit after the purchase
+   can't earn.
 4. **Repeats.** A purchase uses up the visits before it, so the next one can't credit them.
-5. **Direct.** Direct arrivals earn only if no advertising visit is left.
-6. **The split.** The first and last visits get 40% each, and those between share 20%. Two visits
-   get half each, and one gets it all. With none, the sale is unattributed.
+5. **Direct.** Unpaid visits, such as direct arrivals, earn only if no advertising visit is left.
+6. **Shares.** The first visit, those between together, and the last each get their percentage. Two
+   visits divide the sale in the ratio of first to last, or in halves if both are 0, and one gets it
+   all. With none, the sale is unattributed. A visit whose exact share is 0% doesn't earn.
+
+## Setting a policy
+`split`, `compare` and `explain` take `--policy POLICY`, which names a text file of the channels and
+numbers for those rules. `credit policy` prints the defaults in that form:
+
+    advertising search 30d
+    advertising affiliate 30d
+    advertising email 14d
+    advertising social 7d
+    advertising display 1d
+    unpaid direct 1d
+    reload 30m
+    shares 40 20 40
+
+Whatever a file doesn't mention keeps its default, so this is a whole policy:
+
+    # Last click, with two channels of our own
+    advertising sms 48h
+    unpaid organic 7d
+    shares 0 0 100
+
+- An `advertising` or `unpaid` line sets a channel's window, and adds the channel if it's new. A
+  name is lower-case ASCII letters, digits, `_` and `-`, and isn't `unattributed`. The six above
+  keep their kinds. Each unpaid channel has its own line in a report, such as (organic).
+- `reload` sets the reload gap. A length is a whole number and `m`, `h` or `d`, from zero to 3650
+  days.
+- `shares` takes three whole percentages that add up to 100. If they aren't 40 20 40, a report has
+  an eighth correction, Shares, and the other seven go on dividing 40/20/40.
+- Lines come in any order. Blank lines and those that start with `#` are ignored. Any other line, or
+  a second one for the same channel or setting, refuses the policy.
 
 ## What's proved
-The proofs start from the journeys that were read, and stop at the numbers that are handed over to
-be printed. They cover runs that finish, and not one that overflows or runs out of memory. The limit
-on a file's sales is there to prevent an overflow, and that's tested.
+The proofs start from the policy and the journeys that were read, and stop at the numbers that are
+handed over to be printed. They hold under any policy. They cover runs that finish, and not one that
+overflows or runs out of memory. The limit on a file's sales is there to prevent an overflow, and
+that's tested.
 
 For any order, under the new rules:
 - Its credits add up exactly to its value, including any left unattributed. None is negative.
 - Nothing goes to a visit after the purchase or outside its channel's window, to a reload, or to a
   visit that an earlier purchase used up.
-- A sale is unattributed only if no visit qualifies, and goes to direct arrivals only if no
+- A sale is unattributed only if no visit qualifies, and goes to unpaid visits only if no
   advertising visit does.
-- Every visit that's left has exactly one credit, in order of time. Each is less than a cent from
-  its exact share under rule 6, and belongs to that visit's own campaign, or to (direct).
+- Every visit that's left has exactly one credit, in order of time, unless its exact share under
+  rule 6 is 0%, and then it has none. Each credit is less than a cent from that share, and belongs
+  to the visit's own campaign or unpaid channel.
 - Duplicating or reordering visit records never changes its credits.
 - `explain` finds that a visit shares the sale exactly if it has a credit, and marks just one of its
   records so. Every other record gets the first rule that objects to it.
@@ -80,8 +114,9 @@ For any comparison that's produced:
 - Old is what the Python answered when it was given the order and all of the customer's records. If
   it credits nobody, the sale is unattributed.
 - Two visits changes only the orders that have exactly two records up to the purchase. After
-  Rounding, an order is split among all of those records, and each later correction takes away just
-  the ones that its own rule names.
+  Rounding, an order is split among all of those records, and each correction up to Direct takes
+  away just the ones that its own rule names. Shares divides among those that are left by the
+  policy's shares, and changes nothing when a report leaves it out.
 - A line's New is what `split` gives it. The Total is the sum of the lines, and from Rounding on it
   equals the sales.
 - A line's old credit plus its changes is its new credit, whether by correction or by cause. The
@@ -89,18 +124,23 @@ For any comparison that's produced:
 - Double counting is just the change from Duplicates and Reloads. A customer with no duplicate or
   reload adds nothing to it.
 - An order counts as changed by a correction exactly if that changes what some line gets from it.
+- No policy changes what the Python is asked about an order, or the order's credits after Rounding
+  or Duplicates. Only the reload gap changes them after Reloads. So windows and shares can't move
+  Old, Arithmetic or Double counting, and the gap can't move the first two, so long as the Python
+  answers the same question the same way.
 
 **Checked on every order that's compared:** the Python's answer is what its known faults would give,
 within a cent for each record. Nothing is proved about the Python. That the check accepts its real
 answers, and refuses others, is only tested.
 
-**Only tested:** the lengths of the windows and of the reload gap, their edges below a microsecond,
-the order of visits at the same moment, who gets a spare cent, reading the file and its times,
-finding the order to explain, making up journeys, the time that a run takes, and all that's printed,
-including that no two lines have the same label. `split`, `compare` and `explain` are checked
-against a separate slow model, which has its own version of the old routine.
+**Only tested:** reading and printing a policy, the default numbers, the edges of a window or of the
+reload gap below a microsecond, the order of visits at the same moment, who gets a spare cent,
+reading the file and its times, finding the order to explain, making up journeys, the time that a
+run takes, and all that's printed, including that no two lines have the same label. `split`,
+`compare` and `explain` are checked against a separate slow model, which has its own version of the
+old routine, under the defaults and under generated policies.
 
-The file is held in memory. Half a million customers (3.6 million rows) took 810 MB, with 3 seconds
-to split and 21 to compare. For each order, `split` goes back only to 30 minutes before the previous
-purchase, but `compare` has to give the old routine all of the customer's records. So one customer
-with 10,000 records and 1,000 orders took 15 seconds to compare, and twice as many took 65.
+The file is held in memory. Half a million customers (3.6 million rows) took 870 MB, with 2 seconds
+to split and 12 to compare. For each order, `split` goes back only to the previous purchase, but
+`compare` has to give the old routine all of the customer's records. So one customer with 10,000
+records and 1,000 orders took 8 seconds to compare, and twice as many take four times as long.
