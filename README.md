@@ -113,6 +113,9 @@ For any comparison that's produced:
 - Each order is added once, and each of a line's amounts is the sum of what its orders give it.
 - Old is what the Python answered when it was given the order and all of the customer's records. If
   it credits nobody, the sale is unattributed.
+- The names that the Python is given never sort two visits at the same moment the other way round,
+  provided that just the advertising visits have campaigns. That the file's reader sees to that is
+  only tested.
 - Two visits changes only the orders that have exactly two records up to the purchase. After
   Rounding, an order is split among all of those records, and each correction up to Direct takes
   away just the ones that its own rule names. Shares divides among those that are left by the

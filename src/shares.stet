@@ -36,6 +36,7 @@ pub spec fn is_fair_share(cents: Int, value: Int, place: Int, count: Int, shares
   -whole < whole * cents - part * value < whole
 }
 
+// A weight out of the sum of them all is the same fraction as the exact share.
 proof fn weights_are_fair(
   cents: Int,
   value: Int,
@@ -129,6 +130,15 @@ pub fn split(value: Amount, visits: [Visit], shares: Shares) -> List<Credit> {
 
   claim if is_in_order(visits) { are_in_order(result) }
 
+  // With no share of 0%, each record keeps its place, even one that's there twice.
+  spec pays_all = shares.first > 0 and shares.between > 0 and shares.last > 0
+  claim if pays_all {
+    result.size == max(visits.size, 1) and every at, credit in result {
+      credit.visit == visits.get(at)
+        and is_fair_share(credit.amount.units, value.units, at, result.size, shares)
+    }
+  }
+
   if visits.is_empty() { return [Credit { visit: none, amount: value }] }
   amounts = divide(value, visits.size, shares)
   var credits = List<Credit>()
@@ -142,6 +152,12 @@ pub fn split(value: Amount, visits: [Visit], shares: Shares) -> List<Credit> {
       every each: Visit {
         credits.count(credit => credit.visit == each)
           == if visits[..place].has(each) and is_paid(each, visits, shares) { 1 } else { 0 }
+      }
+    }
+
+    invariant if pays_all {
+      credits.size == place and every at, credit in credits {
+        credit.visit == visits[at] and amounts[at] == credit.amount
       }
     }
 
