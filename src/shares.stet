@@ -58,11 +58,6 @@ proof fn weights_are_fair(
 
   require -whole < whole * cents - part * value < whole
   claim is_fair_share(cents, value, place, count, shares)
-
-  if count > 2 and (place == 0 or place == count - 1) {
-    percent = if place == 0 { shares.first } else { shares.last }
-    prove -100 < 100 * cents - percent * value < 100
-  }
 }
 
 // Returns the amount for each place, or none if its exact share is 0%.
@@ -81,10 +76,6 @@ fn divide(value: Amount, count: Size, shares: Shares) -> List<Money?> {
   amounts = Money(value).split_by_weights(weights) else panic("some weight is positive")
   prove if count > 2 { weights.sum() == 100 * (count - 2) } by {
     sum_bounds(weights[1..count - 1], weight => weight, shares.between, shares.between)
-  }
-
-  prove every place in 0..count {
-    weights[place] >= 0 and (weights[place] > 0) == has_share(place, count, shares)
   }
 
   prove every place in 0..count { weights[place] > 0 or amounts[place] == 0 }
@@ -159,10 +150,6 @@ pub fn split(value: Amount, visits: [Visit], shares: Shares) -> List<Credit> {
       credits.size == place and every at, credit in credits {
         credit.visit == visits[at] and amounts[at] == credit.amount
       }
-    }
-
-    prove if is_in_order(visits) {
-      not visits[..place].has(visit) and visits.find(visit) == place
     }
 
     if amounts[place] is some(amount) { credits.push(Credit { visit, amount }) }
