@@ -31,3 +31,15 @@ column() { awk -v field="$1" 'NR >= 4 && NR <= 12 { print $1, $field }' "$2"; }
 "$PROGRAM" compare doubled.csv > doubled.report
 test "$(column 6 report)" = "$(column 6 doubled.report)"
 test "$(column 2 report)" != "$(column 2 doubled.report)"
+
+# Other windows and shares move the new credits, but not Old, Arithmetic or Double counting.
+printf 'advertising search 2d\nadvertising display 3650d\nshares 0 0 100\n' > policy.txt
+"$PROGRAM" compare --policy policy.txt journeys.csv > policy.report
+for field in 2 3 4; do
+  test "$(column $field report | sort)" = "$(column $field policy.report | sort)"
+done
+test "$(column 6 report | sort)" != "$(column 6 policy.report | sort)"
+
+# Under last-click credit, each order has just one row.
+"$PROGRAM" split --policy policy.txt journeys.csv > policy.csv
+test "$(tail -n +2 policy.csv | wc -l)" -eq "$(tail -n +2 journeys.csv | grep -vc ',,$')"
