@@ -4,7 +4,7 @@
 None.
 
 ## What must always hold
-These hold under any policy that's accepted.
+These hold under any policy that's accepted, and in any period.
 
 1. The credits for an order add up exactly to its value, including any left unattributed, and none
    is negative.
@@ -21,6 +21,11 @@ These hold under any policy that's accepted.
 10. Changing windows or shares never moves any line's Old, Arithmetic or Double counting. Changing
     the reload gap never moves Old or Arithmetic.
 11. No policy, an empty one and the one that `credit policy` prints all give the same answers.
+12. When one period ends just where the next begins, no order is in both, and none falls between
+    them.
+13. A period only chooses which orders are reported, and never changes an order's credits, old or
+    new. So a visit from before it can still earn, and a purchase from before it still uses up
+    visits. With neither `--from` nor `--before`, every order is reported.
 
 ## Other rules
 - By default, the windows are 30 days for search and affiliate, 14 for email, 7 for social and 1 for
@@ -69,3 +74,11 @@ These hold under any policy that's accepted.
   from 1, counting blank ones and comments.
 - In a policy, only spaces and tabs separate words, and a comment needs a line of its own. A comment
   needn't be UTF-8. A number may have leading zeros, but no sign.
+- An order is in a period if it was placed at or after `--from`, and earlier than `--before`. A date
+  means the start of that day in UTC.
+- A period's end can't be finer than a nanosecond or in a leap second, as in the file. Unlike a
+  cell, it can't have spaces around it. Its mistakes are reported before the policy's.
+- The whole file is checked whatever the period, so the limit on sales counts all of its orders. But
+  the old routine is asked only about the period's, so no other order can cause exit code 4.
+- Only a report's own lines are checked for looking alike, so a campaign's name may be in quotes for
+  the year and not for a month.
