@@ -2,15 +2,16 @@
 import csv
 import ./attribution
 import ./journeys { Journey }
+import ./periods { Period }
 import ./policies { Policy }
 
-pub fn write<E>(all: [Journey], policy: Policy, add: fn([u8]) fails E) {
+pub fn write<E>(all: [Journey], policy: Policy, period: Period, add: fn([u8]) fails E) {
   var sheet = csv.Writer.for_people(',', line_ending: :lf)
   sheet.write_row(["customer", "order", "visited", "channel", "campaign", "credit"])
   add(sheet.take_text())
   for journey in all {
     merged = attribution.merged_visits(journey, policy)
-    for order in journey.orders {
+    for order in period.orders_of(journey) {
       for credit in attribution.credits_among(merged, journey, order, policy) {
         visited = credit.visit.map(visit => "{visit.time}") else ""
         channel = credit.visit?.channel.name() else ""

@@ -84,7 +84,7 @@ fn Row.event(self, names: Names) -> Event {
 
 // `Timestamp.parse` drops digits after the ninth, and moves a leap second to the next one. Either
 // could put a later visit before a purchase.
-fn read_time(cell: Str) -> Timestamp {
+pub fn read_time(cell: Str) -> Timestamp {
   time = Timestamp.parse(cell) catch _ { fail Problem.bad_time }
   fraction = cell.cut('.').1 else ""
   digits = fraction[..fraction.skip(0, decimal_digits)].trim_end_chars("0")

@@ -2,12 +2,14 @@
 import cli
 import io
 import system
+import time { Date, Timestamp }
 import ./comparison { Comparison }
 import ./corrections { Unexplained }
 import ./credit_sheet
 import ./invent
 import ./journey_file
 import ./journeys { Journey }
+import ./periods { Period }
 import ./policies { Policy }
 import ./policy_file
 import ./report
@@ -21,7 +23,7 @@ type Command =
   | compare(file: cli.FileOrDash, Rules)  // explain each campaign's change from the old routine
   | explain(file: cli.FileOrDash, order: Text, Rules)  // show what happened to one order
   | policy  // print the default policy, in the form that --policy reads
-  | split(file: cli.FileOrDash, Rules)  // print each order's new credits as CSV
+  | split(file: cli.FileOrDash, Rules, Ends)  // print each order's new credits as CSV
 
 data Invention {
   customers: Count = 1000,  // how many customers to make up
@@ -32,11 +34,36 @@ data Rules {
   policy: cli.File?,  // a text file of the team's own channels, windows, reload gap and shares
 }
 
+data Ends {
+  from: When?,    // only orders placed at or after this date (in UTC) or time
+  before: When?,  // only orders placed earlier than this date (in UTC) or time
+}
+  where from is not some(start) or before is not some(end) or start.time < end.time,
+    "--before has to be later than --from"
+
+data When { time: Timestamp }
+
+When is Shown {
+  fn text(self) -> Text { "{@time}" }
+}
+
+When is FromText {
+  misfit = "has to be a date or a time, such as 2026-03-01 or 2026-03-01T00:00:00-05:00"
+
+  fn read(text: Str) -> When? {
+    if Date.parse(text) is some(date) { return When { time: Timestamp.of(date.start_of_day()) } }
+    When { time: journey_file.read_time(text) catch _ { return none } }
+  }
+}
+
+fn Ends.period(self) -> Period { Period { from: @from?.time, before: @before?.time } }
+
 type Count = Int where it >= 0
 
 Options is cli.Cli { command as "COMMAND" }
 Invention is cli.Cli { customers as "--customers N", seed as "--seed N" }
 Rules is cli.Cli { policy as "--policy POLICY" }
+Ends is cli.Cli { from as "--from WHEN", before as "--before WHEN" }
 
 type Failure { exit_code: u8, message: Text }
 
@@ -81,9 +108,9 @@ fn run(command: Command, add: fn([u8]) fails io.Error) {
       add(explain(read_journeys(file, policy), id, policy))
     }
     :policy => add(policy_file.write(policies.defaults))
-    :split(file, rules) => {
+    :split(file, rules, ends) => {
       policy = read_policy(rules)
-      credit_sheet.write(read_journeys(file, policy), policy, add)
+      credit_sheet.write(read_journeys(file, policy), policy, ends.period(), add)
     }
   }
 }

@@ -540,3 +540,121 @@ test "policy prints the defaults, which change no answer, and nor does an empty 
     }
   })
 }
+
+const march = "--from 2026-03-01 --before 2026-04-01"
+
+const three_months = """
+  ann,2026-02-10T09:00:00Z,social,winter,,
+  ann,2026-02-11T09:00:00Z,,,A1,70.00
+  bob,2026-03-05T09:00:00Z,search,shoes,,
+  bob,2026-03-08T09:00:00Z,email,newsletter,,
+  bob,2026-03-08T12:00:00Z,,,B1,100.00
+  bob,2026-04-09T09:00:00Z,affiliate,coupons,,
+  bob,2026-04-10T09:00:00Z,,,B2,30.00
+  cy,2026-03-20T09:00:00Z,display,banners,,
+  cy,2026-03-25T09:00:00Z,search,shoes,,
+  cy,2026-03-25T09:10:00Z,search,shoes,,
+  cy,2026-03-25T10:00:00Z,,,C1,50.00
+  """
+
+// Runs a command with these rows on standard input.
+fn run_on(rows: Str, command: Str) -> CommandResult {
+  var result = CommandResult {}
+  with_tool(() => { result = run_command("{command} -", input: header + rows) })
+  result
+}
+
+test "split has rows for just the period's orders" with scenarios {
+  expected = """
+    customer,order,visited,channel,campaign,credit
+    bob,B1,2026-03-05T09:00:00Z,search,shoes,50.00
+    bob,B1,2026-03-08T09:00:00Z,email,newsletter,50.00
+    cy,C1,2026-03-25T09:00:00Z,search,shoes,50.00
+    """
+  expect run_on(three_months, "split {march}") == printed(expected)
+  expect run_on(three_months, "split --before 2026-02-01") == run_on("", "split")
+}
+
+test "a period has its first nanosecond and not its end, whatever an order's offset"
+    with scenarios {
+  rows = """
+    a,2026-02-28T23:59:59.999999999Z,search,shoes,,
+    a,2026-02-28T23:59:59.999999999Z,,,A1,1.00
+    b,2026-03-01T00:00:00Z,search,shoes,,
+    b,2026-03-01T00:00:00Z,,,B1,2.00
+    c,2026-03-31T23:59:59.999999999Z,search,shoes,,
+    c,2026-03-31T23:59:59.999999999Z,,,C1,3.00
+    d,2026-04-01T00:00:00Z,search,shoes,,
+    d,2026-04-01T00:00:00Z,,,D1,4.00
+    e,2026-02-28T20:00:00-05:00,search,shoes,,
+    e,2026-02-28T20:00:00-05:00,,,E1,5.00
+    f,2026-03-31T21:00:00-04:00,search,shoes,,
+    f,2026-03-31T21:00:00-04:00,,,F1,6.00
+    """
+  expected = """
+    customer,order,visited,channel,campaign,credit
+    b,B1,2026-03-01T00:00:00Z,search,shoes,2.00
+    c,C1,2026-03-31T23:59:59.999999999Z,search,shoes,3.00
+    e,E1,2026-03-01T01:00:00Z,search,shoes,5.00
+    """
+  expect run_on(rows, "split {march}") == printed(expected)
+  expect run_on(rows, "split --from 2026-03-31T23:59:59.999999999Z --before 2026-04-01").stdout
+      .lines()[1..]
+    == ["c,C1,2026-03-31T23:59:59.999999999Z,search,shoes,3.00"]
+}
+
+// The purchase in February uses up the first visit, and leaves the second for March.
+const across_months = """
+  ann,2026-02-26T09:00:00Z,search,spent,,
+  ann,2026-02-27T09:00:00Z,,,A1,70.00
+  ann,2026-02-28T09:00:00Z,search,left,,
+  ann,2026-03-02T09:00:00Z,,,A2,10.00
+  """
+
+test "visits and purchases from before a period still count for its orders" with scenarios {
+  expect run_on(across_months, "split {march}").stdout.lines()[1..]
+    == ["ann,A2,2026-02-28T09:00:00Z,search,left,10.00"]
+}
+
+test "an end that isn't a real date or time is refused before any file is read" with scenarios {
+  option = each("--from", "--before")
+  when = each(
+    "2026-02-30",
+    "2026-03",
+    "2026-3-1",
+    "",
+    "2026-03-01T00:00:00",
+    "2026-03-01T24:00:00Z",
+    "2016-12-31T23:59:60Z",
+    "2026-03-01T00:00:00.0000000001Z",
+    "9999-12-31T23:59:59-05:00",
+  )
+  examples = "such as 2026-03-01 or 2026-03-01T00:00:00-05:00"
+  with_tool(() => {
+    expect run_command("split --policy missing {option}={when} missing")
+      == refused(2, "{option} has to be a date or a time, {examples} (see --help)")
+  })
+}
+
+test "a period has to end after it begins" with scenarios {
+  end = each("2026-03-01", "2026-02-28T19:00:00-05:00", "2026-02-01")
+  with_tool(() => {
+    expect run_command("split --policy missing --from 2026-03-01 --before {end} missing")
+      == refused(2, "--before has to be later than --from (see --help)")
+  })
+}
+
+test "a bad row outside the period still refuses the file" with scenarios {
+  expect run_on("{three_months}\ndee,2026-06-01T09:00:00Z,,,D1,-5.00", "split {march}") == refused(
+    1,
+    "line 13: the value should be a whole number of cents, from 0.00 up, such as 12.50",
+  )
+}
+
+test "explain takes no period" with scenarios {
+  option = each("--from", "--before")
+  with_tool(() => {
+    result = run_command("explain example.csv D1 {option} 2026-03-01")
+    expect result.exit_code == 2 and result.stdout == "" and result.stderr.contains(option)
+  })
+}
