@@ -2,6 +2,7 @@
 import ./corrections { Cause, Correction, Tally, stage_count }
 import ./journeys { Journey, Order }
 import ./money { Money }
+import ./periods { Period }
 import ./policies { Policy }
 import ./shares { Earner }
 
@@ -111,26 +112,28 @@ spec fn orders_in(added: [Added]) -> [(Journey, Order)] {
   added.map(each => (each.journey, each.order))
 }
 
-spec fn orders_of(all: [Journey]) -> [(Journey, Order)] {
-  all.flat_map(journey => journey.orders.map(order => (journey, order)))
+spec fn orders_of(all: [Journey], period: Period) -> [(Journey, Order)] {
+  all.flat_map(journey => period.orders_of(journey).map(order => (journey, order)))
 }
 
-pub fn Comparison.of(all: [Journey], policy: Policy) -> Comparison {
-  // Each order is added once, with its own customer's journey.
+pub fn Comparison.of(all: [Journey], policy: Policy, period: Period) -> Comparison {
+  // Each of the period's orders is added once, with its own customer's whole journey.
   claim if succeeds { identical(result.policy, policy) }
-  claim if succeeds { orders_in(result.added) == orders_of(all) }
+  claim if succeeds { orders_in(result.added) == orders_of(all, period) }
   claim if succeeds {
-    result.sales.units == all.sum(journey => journey.orders.sum(order => order.value.units))
-      and result.order_count == all.sum(journey => journey.orders.size)
+    result.sales.units
+        == all.sum(journey => period.orders_of(journey).sum(order => order.value.units))
+      and result.order_count == all.sum(journey => period.orders_of(journey).size)
   }
 
   var comparison = Comparison.new(policy)
   for done, journey in all {
-    invariant orders_in(comparison.added) == orders_of(all[..done])
+    invariant orders_in(comparison.added) == orders_of(all[..done], period)
 
-    for at, order in journey.orders {
+    orders = period.orders_of(journey)
+    for at, order in orders {
       invariant orders_in(comparison.added)
-        == orders_of(all[..done]) + journey.orders[..at].map(each => (journey, each))
+        == orders_of(all[..done], period) + orders[..at].map(each => (journey, each))
 
       comparison.add(journey, order)
     }

@@ -4,7 +4,8 @@ import ./journeys { Visit }
 import ./policies { defaults }
 
 test "made-up journeys meet every correction, and only the arithmetic changes the total" {
-  comparison = Comparison.of(List.filled_by(300, number => invent.journey(1, number)), defaults)
+  all = List.filled_by(300, number => invent.journey(1, number))
+  comparison = Comparison.of(all, defaults, Period {})
   total = comparison.total()
   expect total.old_credit() < comparison.sales and total.new_credit() == comparison.sales
   for correction in corrections.listed(defaults) {
@@ -16,6 +17,6 @@ test "made-up journeys meet every correction, and only the arithmetic changes th
 test "an order of 0.00 is counted, but never as changed" {
   order = Order { time: Timestamp.of(Moment.epoch()), id: "free", value: 0 }
   stale = Visit { time: Timestamp.of(Moment.epoch() - 48h), campaign: "banners", channel: :display }
-  comparison = Comparison.of([Journey.new("ann", [stale], [order])], defaults)
+  comparison = Comparison.of([Journey.new("ann", [stale], [order])], defaults, Period {})
   expect comparison.order_count == 1 and comparison.orders_changed_by(:windows) == 0
 }

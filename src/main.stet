@@ -20,7 +20,8 @@ data Options { command: Command }
 
 type Command =
   | invent(Invention)  // print made-up journeys as CSV
-  | compare(file: cli.FileOrDash, Rules)  // explain each campaign's change from the old routine
+  // explain each campaign's change from the old routine
+  | compare(file: cli.FileOrDash, Rules, Ends)
   | explain(file: cli.FileOrDash, order: Text, Rules)  // show what happened to one order
   | policy  // print the default policy, in the form that --policy reads
   | split(file: cli.FileOrDash, Rules, Ends)  // print each order's new credits as CSV
@@ -99,9 +100,10 @@ fn run(command: Command, add: fn([u8]) fails io.Error) {
       add(journey_file.header())
       for number in 1..=customers { add(journey_file.rows(invent.journey(seed, number))) }
     }
-    :compare(file, rules) => {
+    :compare(file, rules, ends) => {
       policy = read_policy(rules)
-      add(report.campaigns(Comparison.of(read_journeys(file, policy), policy)))
+      period = ends.period()
+      add(report.campaigns(Comparison.of(read_journeys(file, policy), policy, period), period))
     }
     :explain(file, id, rules) => {
       policy = read_policy(rules)

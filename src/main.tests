@@ -617,6 +617,7 @@ test "visits and purchases from before a period still count for its orders" with
 }
 
 test "an end that isn't a real date or time is refused before any file is read" with scenarios {
+  command = each("split", "compare")
   option = each("--from", "--before")
   when = each(
     "2026-02-30",
@@ -631,24 +632,27 @@ test "an end that isn't a real date or time is refused before any file is read" 
   )
   examples = "such as 2026-03-01 or 2026-03-01T00:00:00-05:00"
   with_tool(() => {
-    expect run_command("split --policy missing {option}={when} missing")
+    expect run_command("{command} --policy missing {option}={when} missing")
       == refused(2, "{option} has to be a date or a time, {examples} (see --help)")
   })
 }
 
 test "a period has to end after it begins" with scenarios {
+  command = each("split", "compare")
   end = each("2026-03-01", "2026-02-28T19:00:00-05:00", "2026-02-01")
   with_tool(() => {
-    expect run_command("split --policy missing --from 2026-03-01 --before {end} missing")
+    expect run_command("{command} --policy missing --from 2026-03-01 --before {end} missing")
       == refused(2, "--before has to be later than --from (see --help)")
   })
 }
 
 test "a bad row outside the period still refuses the file" with scenarios {
-  expect run_on("{three_months}\ndee,2026-06-01T09:00:00Z,,,D1,-5.00", "split {march}") == refused(
-    1,
-    "line 13: the value should be a whole number of cents, from 0.00 up, such as 12.50",
-  )
+  command = each("split", "compare")
+  expect run_on("{three_months}\ndee,2026-06-01T09:00:00Z,,,D1,-5.00", "{command} {march}")
+    == refused(
+      1,
+      "line 13: the value should be a whole number of cents, from 0.00 up, such as 12.50",
+    )
 }
 
 test "explain takes no period" with scenarios {
@@ -657,4 +661,114 @@ test "explain takes no period" with scenarios {
     result = run_command("explain example.csv D1 {option} 2026-03-01")
     expect result.exit_code == 2 and result.stdout == "" and result.stderr.contains(option)
   })
+}
+
+test "compare names the period, and has only the lines that its orders give" with scenarios {
+  expected = """
+    Period: from 2026-03-01T00:00:00Z, before 2026-04-01T00:00:00Z.
+    2 orders, worth 150.00. The old routine accounts for 130.00.
+
+    Campaign       Old  Arithmetic  Double counting  Policy     New
+    shoes        70.00      +10.00            -5.00  +25.00  100.00
+    newsletter   40.00      +10.00                .       .   50.00
+    banners      20.00           .            +5.00  -25.00    0.00
+    Total       130.00      +20.00                .       .  150.00
+
+    Campaign    Two visits  Rounding  Duplicates  Reloads  Windows  Repeats  Direct
+    shoes           +10.00         .           .    -5.00   +25.00        .       .
+    newsletter      +10.00         .           .        .        .        .       .
+    banners              .         .           .    +5.00   -25.00        .       .
+    Total           +20.00         .           .        .        .        .       .
+
+    Correction  Cause            Orders changed  New rule
+    Two visits  Arithmetic                    1  two visits share all of a sale, and not 80%
+    Rounding    Arithmetic                    0  rounding neither loses nor invents a cent
+    Duplicates  Double counting               0  a record that was logged twice counts once
+    Reloads     Double counting               1  a reload is part of the visit before it
+    Windows     Policy                        1  a visit expires after its channel's window
+    Repeats     Policy                        0  a purchase uses up the visits before it
+    Direct      Policy                        0  direct arrivals give way to advertising
+    """
+  expect run_on(three_months, "compare {march}") == printed(expected)
+}
+
+test "compare takes one end with an offset, and a policy" with scenarios {
+  rows = """
+    ann,2026-03-01T03:00:00Z,social,winter,,
+    ann,2026-03-01T04:00:00Z,,,A1,70.00
+    bob,2026-03-01T06:00:00Z,search,shoes,,
+    bob,2026-03-02T09:00:00Z,sms,flash,,
+    bob,2026-03-02T12:00:00Z,,,B1,100.00
+    """
+  expected = """
+    Period: from 2026-03-01T05:00:00Z.
+    1 order, worth 100.00. The old routine accounts for 80.00.
+
+    Campaign    Old  Arithmetic  Double counting  Policy     New
+    flash     40.00      +10.00                .  +50.00  100.00
+    shoes     40.00      +10.00                .  -50.00    0.00
+    Total     80.00      +20.00                .       .  100.00
+
+    Campaign  Two visits  Rounding  Duplicates  Reloads  Windows  Repeats  Direct  Shares
+    flash         +10.00         .           .        .        .        .       .  +50.00
+    shoes         +10.00         .           .        .        .        .       .  -50.00
+    Total         +20.00         .           .        .        .        .       .       .
+
+    Correction  Cause            Orders changed  New rule
+    Two visits  Arithmetic                    1  two visits share all of a sale, and not 80%
+    Rounding    Arithmetic                    0  rounding neither loses nor invents a cent
+    Duplicates  Double counting               0  a record that was logged twice counts once
+    Reloads     Double counting               0  a reload is part of the visit before it
+    Windows     Policy                        0  a visit expires after its channel's window
+    Repeats     Policy                        0  a purchase uses up the visits before it
+    Direct      Policy                        0  direct arrivals give way to advertising
+    Shares      Policy                        1  a visit gets only what the policy gives its place
+    """
+  policy = "advertising sms 2d\nshares 0 0 100\n"
+  expect run_under(policy, "compare --from 2026-03-01T00:00:00-05:00 -", rows) == printed(expected)
+}
+
+test "a period with no orders is compared as a file with none is" with scenarios {
+  expected = """
+    Period: before 2026-02-01T00:00:00Z.
+    0 orders, worth 0.00. The old routine accounts for 0.00.
+
+    Campaign   Old  Arithmetic  Double counting  Policy   New
+    Total     0.00           .                .       .  0.00
+
+    Campaign  Two visits  Rounding  Duplicates  Reloads  Windows  Repeats  Direct
+    Total              .         .           .        .        .        .       .
+
+    Correction  Cause            Orders changed  New rule
+    Two visits  Arithmetic                    0  two visits share all of a sale, and not 80%
+    Rounding    Arithmetic                    0  rounding neither loses nor invents a cent
+    Duplicates  Double counting               0  a record that was logged twice counts once
+    Reloads     Double counting               0  a reload is part of the visit before it
+    Windows     Policy                        0  a visit expires after its channel's window
+    Repeats     Policy                        0  a purchase uses up the visits before it
+    Direct      Policy                        0  direct arrivals give way to advertising
+    """
+  expect run_on(three_months, "compare --before 2026-02-01") == printed(expected)
+  expect run_on("", "compare") == printed(expected.lines()[1..].join("\n"))
+}
+
+test "an end may be written as any time in the file, and is shown in UTC" with scenarios {
+  (written, shown) = each(
+    ("0000-01-01", "0000-01-01T00:00:00Z"),
+    ("2028-02-29", "2028-02-29T00:00:00Z"),
+    ("9999-12-31", "9999-12-31T00:00:00Z"),
+    ("2026-03-01t05:30:00.250+0530", "2026-03-01T00:00:00.25Z"),
+    ("2026-03-01T00:00:00.000000001000z", "2026-03-01T00:00:00.000000001Z"),
+  )
+  expect run_on("", "compare --from {written}").stdout.lines()[0] == "Period: from {shown}."
+}
+
+test "the old routine still counts a visit that a purchase before the period used up"
+    with scenarios {
+  lines = run_on(across_months, "compare {march}").stdout.lines()
+  expect lines[4..7].map(line => line.words().list().join(" ")) == [
+    "left 4.00 +1.00 . +5.00 10.00",
+    "spent 4.00 +1.00 . -5.00 0.00",
+    "Total 8.00 +2.00 . . 10.00",
+  ]
 }

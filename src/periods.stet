@@ -3,7 +3,7 @@ import time { Timestamp }
 import ./journeys { Journey, Order }
 
 // An end that's none leaves that side open.
-pub data Period { from: Timestamp?, before: Timestamp? }
+pub data Period { from: Timestamp? = none, before: Timestamp? = none }
 
 // A period picks the orders to report, and the rules still need the whole journey: an earlier visit
 // can earn, and an earlier purchase uses visits up.

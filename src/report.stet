@@ -6,15 +6,24 @@ import ./corrections { Cause, Correction, Fate }
 import ./journeys { Journey, Order }
 import ./labels
 import ./money { Money }
+import ./periods { Period }
 import ./policies { Policy }
 import ./shares { Earner }
 
-pub fn campaigns(comparison: Comparison) -> Text {
+pub fn campaigns(comparison: Comparison, period: Period) -> Text {
   orders = comparison.order_count.with_noun("order", "orders")
   old_total = amount(comparison.total().old_credit())
   summary =
     "{orders}, worth {amount(comparison.sales)}. The old routine accounts for {old_total}.\n"
-  [summary, by_cause(comparison), by_correction(comparison), legend(comparison)].join("\n")
+  period_line(period)
+    + [summary, by_cause(comparison), by_correction(comparison), legend(comparison)].join("\n")
+}
+
+fn period_line(period: Period) -> Text {
+  var ends = List<Text>()
+  if period.from is some(time) { ends.push("from {time}") }
+  if period.before is some(time) { ends.push("before {time}") }
+  if ends.is_empty() { "" } else { "Period: {ends.join(", ")}.\n" }
 }
 
 // Shows what became of each of the customer's records, and then the order's own changes.
