@@ -129,6 +129,31 @@ fn When.cell(self) -> Text {
   "2026-03-{(@day.number + 1).zero_pad(2)}T00:{@minute.number.zero_pad(2)}:00{fraction}Z"
 }
 
+// What --from and --before are given.
+data Span { from: When? = none, before: When? = none }
+  where from is not some(start) or before is not some(end) or start.nanos() < end.nanos()
+
+fn Span.leaves_out(self, sale: Sale) -> Bool {
+  is_early = @from is some(start) and sale.when.nanos() < start.nanos()
+  is_late = @before is some(end) and sale.when.nanos() >= end.nanos()
+  is_early or is_late
+}
+
+fn Span.ends(self) -> List<(Text, When)> {
+  named: List<(Text, When?)> = [("from", @from), ("before", @before)]
+  named.filter_map(((name, when)) => (name, try when))
+}
+
+// Midnight is written as a date.
+fn Span.options(self) -> Text {
+  @ends().map(((name, when)) => " --{name} {when.cell().trim_suffix("T00:00:00Z")}").join("")
+}
+
+fn Span.heading(self) -> Text {
+  ends = @ends().map(((name, when)) => "{name} {when.cell()}")
+  if ends.is_empty() { "" } else { "Period: {ends.join(", ")}.\n" }
+}
+
 fn file_of(log: [Logged], sales: [Sale]) -> Text {
   var file = "customer,time,channel,campaign,order,value\n"
   for id, sale in sales {
@@ -268,10 +293,11 @@ fn output_of(team: Team, command: Str, file: Str) -> Text {
   output
 }
 
-fn check_split(team: Team, log: [Logged], sales: [Sale]) {
-  rows = csv.rows(output_of(team, "split -", file_of(log, sales)), ',')[1..]
+fn check_split(team: Team, log: [Logged], sales: [Sale], span: Span = Span {}) {
+  rows = csv.rows(output_of(team, "split -{span.options()}", file_of(log, sales)), ',')[1..]
   var row_count = 0
   for id, sale in sales {
+    if span.leaves_out(sale) { continue }
     printed = rows.filter(row => row[0] == sale.customer.name and row[1] == "{id}")
     left = counted(team, log, sales, sale, 5)
     expect printed.map(row => (row[4], cents_in(row[5])))
@@ -308,16 +334,19 @@ fn expect_tables(team: Team, by_cause: Str, by_correction: Str, lines: [(Text, [
   )
 }
 
-fn check_compare(team: Team, log: [Logged], sales: [Sale]) {
-  orders = sales.map(sale => stages_of(team, log, sales, sale))
+fn check_compare(team: Team, log: [Logged], sales: [Sale], span: Span = Span {}) {
+  reported = sales.filter(sale => not span.leaves_out(sale))
+  orders = reported.map(sale => stages_of(team, log, sales, sale))
   lines = lines_of(orders)
-  output = output_of(team, "compare -", file_of(log, sales))
+  output = output_of(team, "compare -{span.options()}", file_of(log, sales))
+  report = output.strip_prefix(span.heading()) else panic("the period comes first")
   [summary, by_cause, by_correction, legend] =
-    output.split_text("\n\n").list() else panic("a report has four parts")
+    report.split_text("\n\n").list() else panic("a report has four parts")
   expect_tables(team, by_cause, by_correction, lines)
 
   [count, _, _, worth, .., old_total] = summary.words().list() else panic("the summary is short")
-  expect count.to_int() == sales.size and cents_in(worth) == sales.sum(sale => Int(sale.cents))
+  expect count.to_int() == reported.size
+    and cents_in(worth) == reported.sum(sale => Int(sale.cents))
   expect cents_in(old_total) == lines[lines.size - 1].1[0]
 
   changed = List.filled_by(team.step_count(), step => orders.count(stages => {
@@ -398,6 +427,41 @@ test "explain agrees with the model" (team: Team, log: List<Logged>, others: Lis
   for each_team in [Team {}, team] {
     check_explain(each_team, each_team.accepted(log), others, sale)
   }
+}
+
+test "split and compare agree with the model in any period" (
+  team: Team,
+  log: List<Logged>,
+  sales: List<Sale>,
+  span: Span,
+) with scenarios {
+  check_split(team, team.accepted(log), sales, span)
+  check_compare(team, team.accepted(log), sales, span)
+}
+
+// The rows that `split` prints for these periods, and what their reports add up to for each line.
+fn added_up(team: Team, file: Str, spans: [Span]) -> (List<Text>, Map<(Text, Int), Int>) {
+  var rows = List<Text>(), totals = Map<(Text, Int), Int>()
+  for span in spans {
+    for row in output_of(team, "split -{span.options()}", file).lines()[1..] { rows.push(row) }
+    by_cause = output_of(team, "compare -{span.options()}", file).split_text("\n\n").list()[1]
+    for (name, cells) in amounts_in(by_cause) {
+      for column, cents in cells { totals.get_or_insert((name, column), 0) += cents }
+    }
+  }
+
+  (rows.sorted(), totals)
+}
+
+test "two periods that meet add up to the whole file" (
+  team: Team,
+  log: List<Logged>,
+  sales: List<Sale>,
+  cut: When,
+) with scenarios {
+  file = file_of(team.accepted(log), sales)
+  expect added_up(team, file, [Span { before: cut }, Span { from: cut }])
+    == added_up(team, file, [Span {}])
 }
 
 // The first few of Old, Arithmetic and Double counting, for each line that has any of them.
