@@ -43,3 +43,23 @@ test "$(column 6 report | sort)" != "$(column 6 policy.report | sort)"
 # Under last-click credit, each order has just one row.
 "$PROGRAM" split --policy policy.txt journeys.csv > policy.csv
 test "$(tail -n +2 policy.csv | wc -l)" -eq "$(tail -n +2 journeys.csv | grep -vc ',,$')"
+
+# Three periods that meet have each of the file's rows once, and their reports add up to its own.
+: > periods.csv
+: > periods.report
+for ends in '--before 2026-02-01' \
+    '--from 2026-02-01 --before 2026-03-01T00:00:00-05:00' '--from 2026-03-01T05:00:00Z'; do
+  "$PROGRAM" split $ends journeys.csv > period.csv
+  test "$(wc -l < period.csv)" -gt 10000
+  tail -n +2 period.csv >> periods.csv
+  "$PROGRAM" compare $ends journeys.csv >> periods.report
+done
+sort periods.csv > periods.sorted
+tail -n +2 credits.csv | sort | cmp - periods.sorted
+
+# The count of orders, their worth and the old routine's total.
+summary() {
+  grep ' orders, worth ' "$1" | tr -d ',.' |
+    awk '{ count += $1; worth += $4; old += $NF } END { printf "%d %.0f %.0f", count, worth, old }'
+}
+test "$(summary periods.report)" = "$(summary report)"
