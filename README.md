@@ -90,11 +90,24 @@ Whatever a file doesn't mention keeps its default, so this is a whole policy:
 - Lines come in any order. Blank lines and those that start with `#` are ignored. Any other line, or
   a second one for the same channel or setting, refuses the policy.
 
+## Reporting on one period
+`split` and `compare` take `--from WHEN` and `--before WHEN`, together or alone. This is March:
+
+    out/credit compare --from 2026-03-01 --before 2026-04-01 journeys.csv
+
+WHEN is a date, which means the start of that day in UTC, or a time as the journeys have it, such as
+`2026-03-01T00:00:00-05:00`. Only the orders placed at or after `--from`, and earlier than
+`--before`, are reported, and `compare` starts with a line that gives those ends in UTC.
+
+An order's credits are the same in any period that has it. A February visit can earn for a March
+order, unless a February purchase used it up, so pass the whole export and not just the month's
+rows. A bad row refuses the file, whatever its time.
+
 ## What's proved
-The proofs start from the policy and the journeys that were read, and stop at the numbers that are
-handed over to be printed. They hold under any policy. They cover runs that finish, and not one that
-overflows or runs out of memory. The limit on a file's sales is there to prevent an overflow, and
-that's tested.
+The proofs start from the policy, the period and the journeys that were read, and stop at the
+numbers that are handed over to be printed. They hold under any policy. They cover runs that finish,
+and not one that overflows or runs out of memory. The limit on a file's sales is there to prevent an
+overflow, and that's tested.
 
 For any order, under the new rules:
 - Its credits add up exactly to its value, including any left unattributed. None is negative.
@@ -109,8 +122,14 @@ For any order, under the new rules:
 - `explain` finds that a visit shares the sale exactly if it has a credit, and marks just one of its
   records so. Every other record gets the first rule that objects to it.
 
+For any period:
+- It has just the orders placed at or after its start and earlier than its end. With neither end, it
+  has them all.
+- When it ends just where the next begins, no order is in both, and none falls between them.
+
 For any comparison that's produced:
-- Each order is added once, and each of a line's amounts is the sum of what its orders give it.
+- Each of the period's orders is added once, with the customer's whole journey, and no other order
+  is. Each of a line's amounts is the sum of what those orders give it.
 - Old is what the Python answered when it was given the order and all of the customer's records. If
   it credits nobody, the sale is unattributed.
 - The names that the Python is given never sort two visits at the same moment the other way round,
@@ -138,10 +157,12 @@ answers, and refuses others, is only tested.
 
 **Only tested:** reading and printing a policy, the default numbers, the edges of a window or of the
 reload gap below a microsecond, the order of visits at the same moment, who gets a spare cent,
-reading the file and its times, finding the order to explain, making up journeys, the time that a
-run takes, and all that's printed, including that no two lines have the same label. `split`,
-`compare` and `explain` are checked against a separate slow model, which has its own version of the
-old routine, under the defaults and under generated policies.
+reading the file and its times, reading a period's ends, finding the order to explain, making up
+journeys, the time that a run takes, and all that's printed. That includes that `split` has rows for
+just the period's orders, that `compare` has no line that they don't give it, and that no two lines
+have the same label. `split`, `compare` and `explain` are checked against a separate slow model,
+which has its own version of the old routine, under the defaults and under generated policies and
+periods.
 
 The file is held in memory. Half a million customers (3.6 million rows) took 870 MB, with 2 seconds
 to split and 12 to compare. For each order, `split` goes back only to the previous purchase, but
