@@ -109,18 +109,22 @@ numbers that are handed over to be printed. They hold under any policy. They cov
 and not one that overflows or runs out of memory. The limit on a file's sales is there to prevent an
 overflow, and that's tested.
 
+The very edge of a window or of the reload gap is only tested. That means a visit that's exactly as
+old as its window, a record that's exactly the gap after another, or one within a microsecond of
+either.
+
 For any order, under the new rules:
 - Its credits add up exactly to its value, including any left unattributed. None is negative.
 - Nothing goes to a visit after the purchase or outside its channel's window, to a reload, or to a
   visit that an earlier purchase used up.
 - A sale is unattributed only if no visit qualifies, and goes to unpaid visits only if no
   advertising visit does.
-- Every visit that's left has exactly one credit, in order of time, unless its exact share under
-  rule 6 is 0%, and then it has none. Each credit is less than a cent from that share, and belongs
-  to the visit's own campaign or unpaid channel.
+- Each visit that's left after rules 1 to 5 has exactly one credit, or none if rule 6 gives it 0%.
+  The credits are in order of time. Each is less than a cent from its exact share, and belongs to
+  the visit's own campaign or unpaid channel.
 - Duplicating or reordering visit records never changes its credits.
-- `explain` finds that a visit shares the sale exactly if it has a credit, and marks just one of its
-  records so. Every other record gets the first rule that objects to it.
+- `explain` marks one record as sharing the sale for each visit that has a credit. For every other
+  record, it gives the first rule that leaves it out.
 
 For any period:
 - It has just the orders placed at or after its start and earlier than its end. With neither end, it
@@ -132,13 +136,14 @@ For any comparison that's produced:
   is. Each of a line's amounts is the sum of what those orders give it.
 - Old is what the Python answered when it was given the order and all of the customer's records. If
   it credits nobody, the sale is unattributed.
-- The names that the Python is given never sort two visits at the same moment the other way round,
-  provided that just the advertising visits have campaigns. That the file's reader sees to that is
-  only tested.
-- Two visits changes only the orders that have exactly two records up to the purchase. After
-  Rounding, an order is split among all of those records, and each correction up to Direct takes
-  away just the ones that its own rule names. Shares divides among those that are left by the
-  policy's shares, and changes nothing when a report leaves it out.
+- Visits at the same moment are given to the Python under names that sort in the new rules' order,
+  so that it can break ties the same way. This assumes that advertising visits have a campaign and
+  unpaid ones don't. Refusing any other row is only tested.
+- The Two visits correction changes only orders that have exactly two records up to the purchase.
+- After Rounding, an order is split among all of the customer's records up to the purchase. Each
+  correction from Duplicates to Direct takes away just the records that its own rule names.
+- The Shares correction divides the sale by the policy's shares, among the visits that are left.
+  When a report has no such column, it has changed nothing.
 - A line's New is what `split` gives it. The Total is the sum of the lines, and from Rounding on it
   equals the sales.
 - A line's old credit plus its changes is its new credit, whether by correction or by cause. The
@@ -146,23 +151,23 @@ For any comparison that's produced:
 - Double counting is just the change from Duplicates and Reloads. A customer with no duplicate or
   reload adds nothing to it.
 - An order counts as changed by a correction exactly if that changes what some line gets from it.
-- No policy changes what the Python is asked about an order, or the order's credits after Rounding
-  or Duplicates. Only the reload gap changes them after Reloads. So windows and shares can't move
-  Old, Arithmetic or Double counting, and the gap can't move the first two, so long as the Python
-  answers the same question the same way.
+- Changing windows or shares can't move Old, Arithmetic or Double counting, and changing the reload
+  gap can't move Old or Arithmetic. This assumes that the Python always gives the same answer to the
+  same question.
 
 **Checked on every order that's compared:** the Python's answer is what its known faults would give,
 within a cent for each record. Nothing is proved about the Python. That the check accepts its real
 answers, and refuses others, is only tested.
 
-**Only tested:** reading and printing a policy, the default numbers, the edges of a window or of the
-reload gap below a microsecond, the order of visits at the same moment, who gets a spare cent,
-reading the file and its times, reading a period's ends, finding the order to explain, making up
-journeys, the time that a run takes, and all that's printed. That includes that `split` has rows for
-just the period's orders, that `compare` has no line that they don't give it, and that no two lines
-have the same label. `split`, `compare` and `explain` are checked against a separate slow model,
-which has its own version of the old routine, under the defaults and under generated policies and
-periods.
+**Only tested:**
+- Reading the file and its times, a policy and a period's ends, and finding the order to explain.
+- The default numbers, the order of visits at the same moment, and who gets a spare cent.
+- All that's printed. That includes that `split` has rows for just the period's orders, that
+  `compare` has no line that they don't give it, and that no two lines have the same label.
+- Making up journeys, and the time that a run takes.
+
+`split`, `compare` and `explain` are checked against a separate slow model, which has its own
+version of the old routine, under the defaults and under generated policies and periods.
 
 The file is held in memory. Half a million customers (3.6 million rows) took 870 MB, with 2 seconds
 to split and 12 to compare. For each order, `split` goes back only to the previous purchase, but
