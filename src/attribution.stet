@@ -191,8 +191,9 @@ pub spec fn is_recent(visit: Visit, journey: Journey, order: Order, policy: Poli
 }
 
 pub spec fn qualifies(visit: Visit, journey: Journey, order: Order, policy: Policy) -> Bool {
-  is_recent(visit, journey, order, policy)
-    and every other in journey.orders { not (visit.time <= other.time < order.time) }
+  is_recent(visit, journey, order, policy) and every other in journey.orders {
+    other.value == 0 or not (visit.time <= other.time < order.time)
+  }
 }
 
 // An unpaid visit gives way to any advertising visit that qualifies.
@@ -274,6 +275,30 @@ pub proof fn duplicates_change_nothing(
     merging.is_reload(visit, a.records, policy.reload_gap)
       == merging.is_reload(visit, b.records, policy.reload_gap)
   }
+
+  prove every visit: Visit {
+    qualifies(visit, a, order, policy) == qualifies(visit, b, order, policy)
+  }
+
+  prove every visit: Visit {
+    remains(visit, a, order, policy) == remains(visit, b, order, policy)
+  }
+
+  same_members_sorted(
+    shortlist(a, order, policy).remaining,
+    shortlist(b, order, policy).remaining,
+    (x, y) => x.is_before(y),
+  )
+}
+
+// Only the orders that cost something matter, so adding or removing free ones changes no credit.
+pub proof fn free_orders_change_nothing(a: Journey, b: Journey, order: Order, policy: Policy) {
+  require a.records == b.records
+  require every other: Order {
+    other.value == 0 or a.orders.has(other) == b.orders.has(other)
+  }
+
+  claim credits(a, order, policy) == credits(b, order, policy)
 
   prove every visit: Visit {
     qualifies(visit, a, order, policy) == qualifies(visit, b, order, policy)

@@ -181,8 +181,10 @@ fn counted(team: Team, log: [Logged], sales: [Sale], sale: Sale, rules: Int) -> 
     came = row.when.nanos()
     is_reload =
       own.any(other => other.source == row.source and 0 < came - other.when.nanos() <= team.gap())
-    is_spent =
-      sales.any(other => other.customer == sale.customer and came <= other.when.nanos() < bought)
+    is_spent = sales.any(other => {
+      other.customer == sale.customer and other.cents >= 1 and came <= other.when.nanos() < bought
+    })
+
     window = team.window(row.source) else panic("the policy has the channel")
     objections = [kept.has(row), is_reload, bought - came > window, is_spent]
     if came <= bought and not objections.first_items(rules).has(true) { kept.push(row) }
@@ -462,6 +464,22 @@ test "two periods that meet add up to the whole file" (
   file = file_of(team.accepted(log), sales)
   expect added_up(team, file, [Span { before: cut }, Span { from: cut }])
     == added_up(team, file, [Span {}])
+}
+
+test "free orders change no other order's rows, and no amount in a report" (
+  team: Team,
+  log: List<Logged>,
+  sales: List<Sale>,
+  gifts: List<(Customer, When)>,
+  span: Span,
+) with scenarios {
+  free = gifts.map(((customer, when)) => Sale { customer, when, cents: 0 })
+  (rows, totals) = added_up(team, file_of(team.accepted(log), sales), [span])
+  (all_rows, all_totals) = added_up(team, file_of(team.accepted(log), sales + free), [span])
+  expect all_rows.filter(row => csv.rows(row, ',')[0][1].to_int() is some(id) and id < sales.size)
+    == rows
+  expect totals.all((cell, _) => all_totals.has(cell))
+  expect all_totals.all((cell, cents) => cents == (totals.get(cell) else 0))
 }
 
 // The first few of Old, Arithmetic and Double counting, for each line that has any of them.
