@@ -24,8 +24,9 @@ These hold under any policy that's accepted, and in any period.
 12. When one period ends just where the next begins, no order is in both, and none falls between
     them.
 13. A period only chooses which orders are reported, and never changes an order's credits, old or
-    new. So a visit from before it can still earn, and a purchase from before it still uses up
-    visits. With neither `--from` nor `--before`, every order is reported.
+    new. So a visit from before it can still earn, and an order of 0.01 or more from before it
+    still uses up visits. With neither `--from` nor `--before`, every order is reported.
+14. Adding or removing an order of 0.00 never changes another order's credits, old or new.
 
 ## Other rules
 - By default, the windows are 30 days for search and affiliate, 14 for email, 7 for social and 1 for
@@ -33,8 +34,8 @@ These hold under any policy that's accepted, and in any period.
 - A reload follows another record of the same customer, channel and campaign by at most the reload
   gap, even if a purchase came between them. So someone who opens an email, buys, opens it again and
   buys again within the gap has the second sale unattributed.
-- A repeat purchase looks back to the customer's previous one. With no visit since then, it's
-  unattributed.
+- Any order, even a free one, looks back to the customer's previous order of 0.01 or more. With no
+  visit since then, it's unattributed.
 - Unpaid visits, direct arrivals among them, earn only when no advertising visit is left, and then
   share one split.
 - A visit at the very moment of a purchase counts for it, and not for the next. A visit that's

@@ -54,7 +54,8 @@ routine's answers.
    campaign is part of the same visit, which keeps the time of its first record.
 3. **Windows.** A visit can earn for as long as its channel's window. A visit after the purchase
    can't earn.
-4. **Repeats.** A purchase uses up the visits before it, so the next one can't credit them.
+4. **Repeats.** A purchase uses up the visits before it, so the next one can't credit them. An
+   order of 0.00 uses up none, though it's counted and reported like any other.
 5. **Direct.** Unpaid visits, such as direct arrivals, earn only if no advertising visit is left.
 6. **Shares.** The first visit, those between together, and the last each get their percentage. Two
    visits divide the sale in the ratio of first to last, or in halves if both are 0, and one gets it

@@ -17,15 +17,16 @@ pub data Shortlist {
 }
 
 // Orders that are placed at the same moment don't count as earlier than each other.
-fn previous_purchase(orders: [Order], purchased: Timestamp) -> Timestamp? {
-  proved require orders.is_sorted()
-  claim if result is some(time) { time < purchased and orders.any(order => order.time == time) }
-  claim every order in orders {
-    if order.time < purchased { result is some(time) and order.time <= time }
+fn previous_purchase(journey: Journey, purchased: Timestamp) -> Timestamp? {
+  claim if result is some(time) {
+    time < purchased and journey.orders.any(order => order.time == time and order.value > 0)
   }
 
-  earlier = orders[..orders.partition_point(order => order.time < purchased)]
-  earlier.last()?.time
+  claim every order in journey.orders {
+    if order.time < purchased and order.value > 0 { result is some(time) and order.time <= time }
+  }
+
+  journey.purchases[..journey.purchases.partition_point(time => time < purchased)].last()
 }
 
 fn preferring_advertising(visits: [Visit]) -> List<Visit> {
@@ -73,7 +74,7 @@ pub fn shortlist(journey: Journey, order: Order, policy: Policy) -> Shortlist {
   claim is_in_order(result.distinct) and is_in_order(result.merged) and is_in_order(result.recent)
   claim is_in_order(result.unspent) and is_in_order(result.remaining)
 
-  previous = previous_purchase(journey.orders, order.time)
+  previous = previous_purchase(journey, order.time)
   visits = apply_rules(journey.records, previous, order.time, policy)
   prove every visit: Visit {
     visits.unspent.has(visit) == qualifies(visit, journey, order, policy)
@@ -159,7 +160,7 @@ pub fn credits_among(
   proved require is_merged(merged, journey, policy)
   claim result == credits(journey, order, policy)
 
-  previous = previous_purchase(journey.orders, order.time)
+  previous = previous_purchase(journey, order.time)
   unspent = visits_between(merged, previous, order.time)
     .filter(visit => policy.is_in_window(visit, order.time))
 

@@ -71,12 +71,19 @@ pub type Journey {
   pub readonly customer: Text,
   pub readonly records: List<Visit>,
   pub readonly orders: List<Order>,
+  // The times of the orders that use up visits, which a free one doesn't.
+  pub readonly purchases: List<Timestamp>,
 }
-  claim @records.sorted((a, b) => a.is_before(b)) and @orders.is_sorted()
+  claim @records.sorted((a, b) => a.is_before(b)) and @orders.is_sorted() and @purchases.is_sorted()
+  claim every time: Timestamp {
+    @purchases.has(time) == @orders.any(order => order.time == time and order.value > 0)
+  }
 
 pub fn Journey.new(customer: Str, take records: List<Visit>, orders: [Order]) -> Journey {
   claim is_permutation(result.records, old records) and is_permutation(result.orders, orders)
 
   records.sort_with((a, b) => a.is_before(b))
-  Journey { customer, records, orders: orders.sorted() }
+  sorted = orders.sorted()
+  purchases = sorted.filter(order => order.value > 0).map(order => order.time)
+  Journey { customer, records, orders: sorted, purchases }
 }
