@@ -120,19 +120,46 @@ fn apply_rules(
   Shortlist { logged, distinct, merged, recent, unspent, remaining }
 }
 
-pub spec fn is_merged(visits: [Visit], journey: Journey, policy: Policy) -> Bool {
-  is_in_order(visits) and every visit: Visit {
-    visits.has(visit)
-      == (journey.records.has(visit)
-        and not merging.is_reload(visit, journey.records, policy.reload_gap))
-  }
+// A customer's visits, which are the same whichever order is being split, and the longest window
+// that any of them has.
+pub data Merged { visits: List<Visit>, longest_window: Duration }
+
+pub spec fn is_merged(merged: Merged, journey: Journey, policy: Policy) -> Bool {
+  is_in_order(merged.visits)
+    and every visit: Visit {
+      merged.visits.has(visit)
+        == (journey.records.has(visit)
+          and not merging.is_reload(visit, journey.records, policy.reload_gap))
+    }
+    and every visit in merged.visits {
+      policy.windows.get(visit.channel) is not some(window) or window <= merged.longest_window
+    }
 }
 
-// A customer's visits, which are the same whichever order is being split.
-pub fn merged_visits(journey: Journey, policy: Policy) -> List<Visit> {
+pub fn merged_visits(journey: Journey, policy: Policy) -> Merged {
   claim is_merged(result, journey, policy)
 
-  merging.without_reloads(merging.without_duplicates(journey.records), policy.reload_gap)
+  visits = merging.without_reloads(merging.without_duplicates(journey.records), policy.reload_gap)
+  var longest_window = 0s
+  for visit in visits {
+    if policy.windows.get(visit.channel) is some(window) {
+      longest_window = max(longest_window, window)
+    }
+  }
+
+  Merged { visits, longest_window }
+}
+
+// Leaves out the visits that are too old for any window. After a run of free orders, that may be
+// nearly all of those since the previous purchase.
+fn visits_within(window: Duration, visits: [Visit], purchased: Timestamp) -> [Visit] {
+  proved require is_in_order(visits)
+  claim is_in_order(result)
+  claim every visit: Visit {
+    result.has(visit) == (visits.has(visit) and is_within(window, visit.time, purchased))
+  }
+
+  visits[visits.partition_point(visit => not is_within(window, visit.time, purchased))..]
 }
 
 fn visits_between(visits: [Visit], previous: Timestamp?, purchased: Timestamp) -> [Visit] {
@@ -152,7 +179,7 @@ fn visits_between(visits: [Visit], previous: Timestamp?, purchased: Timestamp) -
 // Gives the same answer as `credits`, without going through the customer's whole history for each
 // order, however long the reload gap is.
 pub fn credits_among(
-  merged: [Visit],
+  merged: Merged,
   journey: Journey,
   order: Order,
   policy: Policy,
@@ -161,7 +188,8 @@ pub fn credits_among(
   claim result == credits(journey, order, policy)
 
   previous = previous_purchase(journey, order.time)
-  unspent = visits_between(merged, previous, order.time)
+  recent = visits_within(merged.longest_window, merged.visits, order.time)
+  unspent = visits_between(recent, previous, order.time)
     .filter(visit => policy.is_in_window(visit, order.time))
 
   prove if shortlist(journey, order, policy) returns listed { unspent == listed.unspent } by {

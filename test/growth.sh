@@ -4,9 +4,10 @@
 set -eu
 
 # Writes 300,000 visits, a minute apart, and 30,000 orders. The arguments are how many customers and
-# campaigns there are, and whether the orders come before, among or after the visits.
+# campaigns there are, whether the orders come before, among or after the visits, and what each is
+# worth if that isn't 99.99.
 write_journeys() {
-  awk -v customers="$1" -v campaigns="$2" -v placed="$3" 'BEGIN {
+  awk -v customers="$1" -v campaigns="$2" -v placed="$3" -v value="${4:-99.99}" 'BEGIN {
     print "customer,time,channel,campaign,order,value"
     year = placed == "before" ? 2025 : placed == "among" ? 2026 : 2027
     for (n = 0; n < 300000; n++) {
@@ -14,7 +15,7 @@ write_journeys() {
       time = sprintf("%02d-%02dT%02d:%02d:00Z",
         n / 40320 + 1, n / 1440 % 28 + 1, n / 60 % 24, n % 60)
       print customer ",2026-" time ",search,c" n % campaigns ",,"
-      if (n % 10 == 9) print customer "," year "-" time ",,,A" n ",99.99"
+      if (n % 10 == 9) print customer "," year "-" time ",,,A" n "," value
     }
   }' > journeys.csv
 }
@@ -32,6 +33,12 @@ write_journeys 1 1 among; expect_rows 30000
 write_journeys 1 50 before; expect_rows 30000
 write_journeys 1 50 after; expect_rows 30000
 timeout 60 "$PROGRAM" explain journeys.csv A9 > report
+
+# Free orders use up no visits, but each goes back no further than the windows of the customer's.
+write_journeys 1 50 after 0.00; expect_rows 30000
+echo 'advertising search 9m' > policy.txt
+write_journeys 1 50 among 0.00; expect_rows 300000
+: > policy.txt
 
 # Many customers and campaigns. Only here is compare run, since the old routine has to be given all
 # of a customer's records for each order.
