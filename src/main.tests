@@ -854,3 +854,23 @@ test "an order of 0.00 uses up no visits, in a period or before it" with scenari
     """
   expect run_on(with_gifts, "compare --from 2026-03-01T10:00:01Z") == printed(expected)
 }
+
+test "an invisible character around a cell doesn't make another customer or campaign"
+    with scenarios {
+  rows = """
+    \u{feff}ann,2026-03-01T09:00:00Z,search,shoes\u{200b} ,,
+    \u{feff}
+    ann\u{2060},2026-03-01T09:10:00Z,search, \u{200e}shoes\u{200f},\u{200b},
+    ann,2026-03-01T10:00:00Z,,,A1,\u{200e}200.0000
+    """
+  expected = """
+    customer,order,visited,channel,campaign,credit
+    ann,A1,2026-03-01T09:00:00Z,search,shoes,200.00
+    """
+  expect run_on(rows, "split") == printed(expected)
+}
+
+test "a campaign that's just an invisible character is missing" with scenarios {
+  rows = "ann,2026-03-01T10:00:00Z,,,A1,20.00\nann,2026-03-01T09:00:00Z,search,\u{200b},,\n"
+  expect run_on(rows, "compare") == refused(1, "line 3: the campaign is missing")
+}
