@@ -102,20 +102,26 @@ test "a made-up journey reads back as it was written" (seed: Int, number: u16) {
   expect read_file(header() + rows(journey)) == if is_empty { [] } else { [journey] }
 }
 
-table Space | text: Str {
-  nothing   | ""
-  plain     | "  "
-  tab       | "\t"
-  no_break  | "\u{a0}"
-  wide      | "\u{3000}"
+table Space       | text: Str {
+  nothing         | ""
+  plain           | "  "
+  tab             | "\t"
+  no_break        | "\u{a0}"
+  wide            | "\u{3000}"
+  byte_order_mark | "\u{feff}"
+  zero_width      | "\u{200b}"
+  left_to_right   | "\u{200e}"
+  right_to_left   | "\u{200f}"
+  word_joiner     | "\u{2060}"
 }
 
-data CellStyle { left: Space, right: Space, is_quoted: Bool }
-data RowStyle { cells: [CellStyle; 6], blank_row_above: List<Space> }
+data Padding { spaces: [Space; 3] }
+data CellStyle { left: Padding, right: Padding, is_quoted: Bool }
+data RowStyle { cells: [CellStyle; 6], blank_row_above: List<Padding> }
 data FileStyle { rows: [RowStyle; 4], others: List<Bool>, has_mark: Bool, has_cr: Bool }
 
 fn CellStyle.write(self, cell: Str) -> Text {
-  padded = "{@left.text}{cell}{@right.text}"
+  padded = "{@left.text()}{cell}{@right.text()}"
   if @is_quoted {
     "{@left.outside_quotes()}\"{padded}\"{@right.outside_quotes()}"
   } else {
@@ -123,8 +129,10 @@ fn CellStyle.write(self, cell: Str) -> Text {
   }
 }
 
-fn Space.outside_quotes(self) -> Str {
-  if @text.is_ascii() { @text } else { "" }
+fn Padding.text(self) -> Text { @spaces.map(space => space.text).join("") }
+
+fn Padding.outside_quotes(self) -> Text {
+  @spaces.map(space => space.text).filter(text => text.is_ascii()).join("")
 }
 
 fn FileStyle.write(self, rows: [Str]) -> Text {
@@ -132,7 +140,7 @@ fn FileStyle.write(self, rows: [Str]) -> Text {
   for at, style in @rows {
     cells = rows[at].split(',').list()
     if not style.blank_row_above.is_empty() {
-      lines.push(style.blank_row_above.map(space => space.text).join(","))
+      lines.push(style.blank_row_above.map(padding => padding.text()).join(","))
     }
 
     others = @others.map(is_named => if is_named { "note" } else { "" }).map(cell => "{cell}")
