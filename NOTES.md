@@ -27,6 +27,8 @@ These hold under any policy that's accepted, and in any period.
     new. So a visit from before it can still earn, and an order of 0.01 or more from before it
     still uses up visits. With neither `--from` nor `--before`, every order is reported.
 14. Adding or removing an order of 0.00 never changes another order's credits, old or new.
+15. Putting U+FEFF, U+200B, U+200E, U+200F or U+2060 around an unquoted cell never changes an
+    answer.
 
 ## Other rules
 - By default, the windows are 30 days for search and affiliate, 14 for email, 7 for social and 1 for
@@ -67,8 +69,10 @@ These hold under any policy that's accepted, and in any period.
   fraction of a cent, a channel that the policy doesn't have, a campaign called (unattributed) or
   by an unpaid channel's label, and a time that's finer than a nanosecond or in a leap second.
 - A file's orders may add up to at most 1,000,000,000,000,000.00, so that every total is exact.
-- Spaces around a cell, blank rows and other columns are ignored. That includes no-break spaces,
-  except outside a cell's quotes. The columns' own names may be in any case.
+- Spaces around a cell, blank rows and other columns are ignored. That includes no-break spaces and
+  rule 15's invisible characters, in any mix, except outside a cell's quotes. So a cell of nothing
+  else is empty. Inside a name they count, and other invisible characters count around it too.
+- The columns' own names may be in any case.
 - `split` puts a ' before a name that a spreadsheet would run as a formula. Otherwise it writes names
   as they are, with no byte-order mark, so Excel would show an order 007 as 7 and garble accents.
 - The policy is read before the journeys, so its mistakes are reported first. Its lines are numbered

@@ -121,12 +121,20 @@ fn Gathered.add(edit self, row: Row, names: Names) {
   }
 }
 
+// Leaves out the spaces around a cell, and the invisible characters that come with joining exports
+// or pasting text: a byte-order mark, a zero-width space, the direction marks and a word joiner.
+fn trim(cell: Str) -> Str {
+  unicode.trim_where(cell, char => {
+    char.is_space() or char is '\u{feff}' | '\u{200b}' | '\u{200e}' | '\u{200f}' | '\u{2060}'
+  })
+}
+
 // How many cells a row has, and which of them holds each Column. The csv library's named reader
 // would refuse a blank row of another width, and a repeated name among the columns that we ignore.
 type Layout { width: Size, places: List<Size> }
 
 fn Layout.of(headings: [Text], line: Size) -> Layout {
-  names = headings.map(heading => unicode.trim(heading).lower_ascii())
+  names = headings.map(heading => trim(heading).lower_ascii())
   places: List<Size> = Column.all.map(column => {
     place = names.find(column.name) else fail MissingColumn { name: column.name }
     if names[place + 1..].has(column.name) { fail csv.ParseError { line, kind: :duplicate_column } }
@@ -148,14 +156,12 @@ fn Layout.read(self, cells: [Text], line: Size) -> Row {
   }
 }
 
-fn Layout.cell(self, cells: [Text], column: Column) -> Str {
-  unicode.trim(cells[@places[Int(column)]])
-}
+fn Layout.cell(self, cells: [Text], column: Column) -> Str { trim(cells[@places[Int(column)]]) }
 
 // Moves to the next row that isn't blank, and returns false if there's none.
 fn next_row(edit reader: csv.Reader) -> Bool {
   while reader.next() {
-    if not reader.row.all(cell => cell.is_blank()) { return true }
+    if not reader.row.all(cell => trim(cell).is_blank()) { return true }
   }
 
   false

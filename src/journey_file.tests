@@ -160,6 +160,31 @@ test "how a file is laid out never changes what's read from it" (style: FileStyl
   expect read_file(style.write(rows.map(row => row[..]))) == read_file(rows.join("\n"))
 }
 
+test "what's ignored around a name still counts inside it" {
+  name = "a{each(Space.all).text}b"
+  all = read_file("{header()}{name},{noon},email,{name},,\n{name},{noon},,,{name},1\n")
+  expect all[0].customer == name and all[0].records[0].campaign == name
+  expect all[0].orders[0].id == name
+}
+
+test "padding doesn't hide a repeated order or a reserved name" {
+  pad = each(Space.all).text
+  expect read_file("{header()}ann,{noon},,,A,1\nann,{noon},,,{pad}A,1\n") fails BadRow {
+    line: 3,
+    problem: :repeated_order,
+  }
+
+  expect read_file("{header()}ann,{noon},email,(direct){pad},,\n") fails BadRow {
+    line: 2,
+    problem: :reserved_campaign(_),
+  }
+}
+
+test "a row of zero-width joiners is blank, with or without padding" {
+  pad = each(Space.all).text
+  expect read_file("{header()}{pad}\u{200c},\u{200d}{pad}\n").is_empty()
+}
+
 test "a row of the wrong width, or a second column of a name that's needed, is refused" {
   row = each("ann,{noon},,,A,1,000.00", "ann,{noon},direct,,")
   expect read_file("{header()} \n{row}\n") fails csv.ParseError { line: 3, kind: :wrong_cell_count }

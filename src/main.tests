@@ -192,8 +192,9 @@ fn labels_for(campaigns: [Text]) -> List<Text> {
 
 test "a campaign's line can't pass for the total, or for another's" with scenarios {
   expect labels_for(["Total"]) == [`"Total"`, "Total"]
-  expect labels_for(["(direct)\u{200e}"]) == [`"(direct)\u{200e}"`, "Total"]
-  expect labels_for(["shoes", "shoes\u{200b}"]) == [`"shoes"`, `"shoes\u{200b}"`, "Total"]
+  expect labels_for(["(direct\u{200e})"]) == [`"(direct\u{200e})"`, "Total"]
+  expect labels_for(["shoes", "sho\u{200b}es"]) == [`"shoes"`, `"sho\u{200b}es"`, "Total"]
+  expect labels_for(["shoes", "shoes\u{200c}"]) == [`"shoes"`, `"shoes\u{200c}"`, "Total"]
 }
 
 // Ways to spell a name, and what a reader sees of each.
@@ -201,11 +202,11 @@ table Spelling | text: Str                 | seen: Str {
   total        | "Total"                   | "Total"
   quoted_total | "\"Total\""               | "\"Total\""
   direct       | "(dir\u{ad}ect)"          | "(direct)"
-  unattributed | "\u{2060}(unattributed)"  | "(unattributed)"
+  unattributed | "(\u{2060}unattributed)"  | "(unattributed)"
   composed     | "caf\u{e9} sale"          | "caf\u{e9} sale"
   decomposed   | "cafe\u{301} sale"        | "caf\u{e9} sale"
   no_break     | "caf\u{e9}\u{a0}sale"     | "caf\u{e9} sale"
-  marked       | "caf\u{e9} sale\u{200f}"  | "caf\u{e9} sale"
+  marked       | "caf\u{e9}\u{200f} sale"  | "caf\u{e9} sale"
   control      | "a\u{1}b"                 | "a\u{fffd}b"
   line_break   | "a\nb"                    | "a\u{fffd}b"
   replaced     | "a\u{fffd}b"              | "a\u{fffd}b"
@@ -384,7 +385,7 @@ test "an unpaid channel has no campaign, and none can have its label" with scena
     == refused(1, "line 2: a campaign can't be called (direct) or (unattributed)")
 
   // A name that only looks like the label is spelled out, even if the channel has no line.
-  for (name, label) in [("(organic)\u{200b}", `"(organic)\u{200b}"`), ("(sms)", "(sms)")] {
+  for (name, label) in [("(organic\u{200b})", `"(organic\u{200b})"`), ("(sms)", "(sms)")] {
     result = run_under(policy, "compare -", "ann,2026-03-01T09:00:00Z,search,{name},,\n{order}")
     expect result.stdout.lines()[3].starts_with("{label} ")
   }
