@@ -875,3 +875,15 @@ test "a campaign that's just an invisible character is missing" with scenarios {
   rows = "ann,2026-03-01T10:00:00Z,,,A1,20.00\nann,2026-03-01T09:00:00Z,search,\u{200b},,\n"
   expect run_on(rows, "compare") == refused(1, "line 3: the campaign is missing")
 }
+
+test "a value that may have a dot between thousands is refused" with scenarios {
+  rows = """
+    ann,2026-03-01T10:00:00Z,,,A1,990
+    bob,2026-03-01T10:00:00Z,,,B1,12.9900
+    cy,2026-03-01T10:00:00Z,,,C1,12.990
+    """
+  problem = "the value can't end in a point and three digits, which could be thousands or decimals"
+  advice = "write two decimals and nothing between thousands, as in 12990.00 or 12.99"
+  expect run_on(rows, each("split", "compare", "split --before 2026-01-01"))
+    == refused(1, "line 4: {problem}: {advice}")
+}
