@@ -190,3 +190,32 @@ test "a row of the wrong width, or a second column of a name that's needed, is r
   expect read_file("{header()} \n{row}\n") fails csv.ParseError { line: 3, kind: :wrong_cell_count }
   expect read_file("Value ,{header()}") fails csv.ParseError { line: 1, kind: :duplicate_column }
 }
+
+// The value that's read from this cell, or none if its row is refused.
+fn value_in(cell: Str) -> Money? {
+  all = read_file("{header()}ann,{noon},,,A,\"{cell}\"\n") catch BadRow(_) { return none }
+  Money(all[0].orders[0].value)
+}
+
+test "a value is never misread, whatever comes between its thousands" (
+  number: u16,
+  padding: Padding,
+) {
+  whole = Int(number) * each(1, 10, 1000)
+  grouped = whole.with_commas().replace(",", each(".", ",", " ", "'", "\u{a0}"))
+  cell = "{each("", "+")}{grouped}{each("", ".00", ",00")}{padding.text()}"
+  expect value_in(cell) is not some(value) or value.units == whole * 100
+}
+
+test "a value may have any number of decimals but three" (whole: u32, hundredths: u8) {
+  cents = Int(hundredths) % 100
+  places = each(0..=6)
+  decimals = "{cents.zero_pad(2)}0000".first_bytes(places)
+  written = Int(whole) * 100
+    + if places == 0 { 0 } else if places == 1 { cents / 10 * 10 } else { cents }
+  expect value_in("{whole}.{decimals}")?.units == if places == 3 { none } else { written }
+}
+
+test "an exponent isn't taken for decimals" {
+  expect value_in("1.5e3") == 1500 and value_in("1.250e2") == 125 and value_in("1e003") == 1000
+}
