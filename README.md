@@ -44,6 +44,10 @@ as in [examples/journeys.csv](examples/journeys.csv). A visit's row has a channe
 (none for an unpaid channel, such as `direct`), and an order's row has an order and a value. Times
 are RFC 3339, and are compared to the nanosecond.
 
+A value has a point before its cents, and nothing between thousands. One that ends in a point and
+exactly three digits refuses the file, since `12.990` could mean either `12990.00` or `12.99`. Write
+one of those instead. `12.9900`, as databases export it, is read as 12.99.
+
 The exit code is 1 for a bad file, a bad policy or an unknown order, 2 for a wrong argument or a
 file that can't be read, 3 if output was lost, and 4 if no correction explains one of the old
 routine's answers.

@@ -23,6 +23,7 @@ pub type Problem =
   | unpaid_has_campaign
   | reserved_campaign(labels: List<Text>)
   | bad_value
+  | ambiguous_value
   | repeated_order
   | too_much_money
 
@@ -37,6 +38,9 @@ table message(problem: Problem) -> Text {
   :unpaid_has_campaign       => "an unpaid visit can't have a campaign"
   :reserved_campaign(labels) => "a campaign can't be called {labels.join(" or ")}"
   :bad_value                 => "the value should be a whole number of cents, from 0.00 up, such as 12.50"
+  :ambiguous_value           =>
+    "the value can't end in a point and three digits, which could be thousands or decimals: "
+      + "write two decimals and nothing between thousands, as in 12990.00 or 12.99"
   :repeated_order            => "an earlier row has the same order"
   :too_much_money            => "the orders add up to more than {money.max_amount.text().with_commas()}"
 }
@@ -77,9 +81,16 @@ fn Row.event(self, names: Names) -> Event {
   }
 
   if @order.is_empty() or not @campaign.is_empty() { fail Problem.not_one_kind }
-  value = Money.read(@value) else fail Problem.bad_value
+  :order(Order { time, id: @order, value: read_value(@value) })
+}
+
+// `Money.read` would take 12.990 for 12.99, though some exports mean 12,990.00 by it.
+fn read_value(cell: Str) -> Amount {
+  ending = cell.cut_last('.').1 else ""
+  if ending.size == 3 and ending.bytes.all(byte => byte.is_digit()) { fail Problem.ambiguous_value }
+  value = Money.read(cell) else fail Problem.bad_value
   if value < 0 { fail Problem.bad_value }
-  :order(Order { time, id: @order, value: Amount.of(value) else fail Problem.too_much_money })
+  Amount.of(value) else fail Problem.too_much_money
 }
 
 // `Timestamp.parse` drops digits after the ninth, and moves a leap second to the next one. Either

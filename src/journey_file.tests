@@ -74,7 +74,10 @@ test "a bad row is refused with its line" {
     ("ann,{noon},email,(unattributed),,", :reserved_campaign(["(direct)", "(unattributed)"])),
     ("ann,{noon},,,B,", :bad_value),
     ("ann,{noon},,,B,-0.01", :bad_value),
-    ("ann,{noon},,,B,1.005", :bad_value),
+    ("ann,{noon},,,B,1.0005", :bad_value),
+    ("ann,{noon},,,B,1.005", :ambiguous_value),
+    ("ann,{noon},,,B,.990", :ambiguous_value),
+    ("ann,{noon},,,B,1.234.000", :ambiguous_value),
     ("bob,{noon},,,A,1", :repeated_order),
     ("ann,{noon},,,B,999999999999999.01", :too_much_money),
     ("ann,{noon},,,B,2000000000000000", :too_much_money),
