@@ -887,3 +887,15 @@ test "a value that may have a dot between thousands is refused" with scenarios {
   expect run_on(rows, each("split", "compare", "split --before 2026-01-01"))
     == refused(1, "line 4: {problem}: {advice}")
 }
+
+test "a policy whose lines end in a bare CR is refused, and not taken for one comment"
+    with scenarios {
+  rows = """
+    ann,2026-03-01T09:00:00Z,search,shoes,,
+    ann,2026-03-03T18:00:00Z,email,newsletter,,
+    ann,2026-03-03T19:00:00Z,,,A1,100.00
+    """
+  command = each("split -", "compare -", "explain - A1")
+  expect run_under("# Last click\rshares 0 0 100\r", command, rows)
+    == refused(1, "policy line 1: a CR has to be followed by LF, so end each line in LF or CR LF")
+}
