@@ -98,3 +98,36 @@ test "a policy reads back as it was written" (minutes: u16, hours: u16, shares: 
   policy.windows[:advertising(Frozen.of("sms"))] = 1m * minutes
   expect parse(write(policy)) == policy
 }
+
+table Ending  | text: Str {
+  lf          | "\n"
+  cr_lf       | "\r\n"
+  cr          | "\r"
+  cr_cr_lf    | "\r\r\n"
+  cr_space_lf | "\r \n"
+}
+
+test "a policy is read whole, or refused at its first bare CR" (
+  endings: [Ending; 5],
+  has_mark: Bool,
+) {
+  lines = ["# Ours", "shares 0 0 100", "", "reload 5m", "  # The end"]
+  count = each(1..=5)
+  var text = ""
+  if has_mark { text += "\u{feff}" }
+  for at in 0..count { text += "{lines[at]}{endings[at].text}" }
+
+  bytes = text.bytes
+  for at, byte in bytes {
+    if byte == '\r' and bytes.get(at + 1) != '\n' {
+      _ = parse(text) catch bad {
+        expect bad.line == text[..at].count("\n") + 1
+        return
+      }
+
+      panic("the policy was accepted")
+    }
+  }
+
+  expect parse(text) == parse(lines[..count].join("\n"))
+}
