@@ -76,7 +76,7 @@ These hold under any policy that's accepted, and in any period.
 - `split` puts a ' before a name that a spreadsheet would run as a formula. Otherwise it writes names
   as they are, with no byte-order mark, so Excel would show an order 007 as 7 and garble accents.
 - The policy is read before the journeys, so its mistakes are reported first. Its lines are numbered
-  from 1, counting blank ones and comments.
+  from 1, counting blank ones and comments, and a bare CR doesn't start a new one.
 - In a policy, only spaces and tabs separate words, and a comment needs a line of its own. A comment
   needn't be UTF-8. A number may have leading zeros, but no sign.
 - An order is in a period if it was placed at or after `--from`, and earlier than `--before`. A date

@@ -94,6 +94,7 @@ Whatever a file doesn't mention keeps its default, so this is a whole policy:
   an eighth correction, Shares, and the other seven go on dividing 40/20/40.
 - Lines come in any order. Blank lines and those that start with `#` are ignored. Any other line, or
   a second one for the same channel or setting, refuses the policy.
+- Lines end in LF or CR LF. Any other CR refuses the policy, even in a comment or at the very end.
 
 ## Reporting on one period
 `split` and `compare` take `--from WHEN` and `--before WHEN`, together or alone. This is March:

@@ -3,6 +3,7 @@ import ./journeys { Channel }
 import ./policies { Percent, Policy, Shares, day }
 
 pub table Problem  | message: Str {
+  bare_cr          | "a CR has to be followed by LF, so end each line in LF or CR LF"
   unknown_line     | "a line should start with advertising, unpaid, reload or shares"
   bad_channel_line | "a channel needs just a name and a length, as in: advertising sms 2d"
   bad_reload_line  | "reload needs just a length, as in: reload 30m"
@@ -97,6 +98,8 @@ pub fn parse(bytes: [u8]) -> Policy {
   var gathered = Gathered {}
   text = bytes.utf8_lossy()
   for at, line in text.lines() {
+    // An editor may show what follows a CR as a new line, while here it's part of the comment.
+    if line.has('\r') { fail BadLine { line: at + 1, problem: :bare_cr } }
     words = line.split_in(blanks).filter(word => not word.is_empty())
     if words.is_empty() or words[0].starts_with("#") { continue }
     gathered.add(words[0], words[1..]) catch problem { fail BadLine { line: at + 1, problem } }

@@ -43,6 +43,7 @@ test "a length is from zero to 3650 days, in any unit" {
 
 test "the first bad line is refused with its number" {
   cases: List<(Text, Problem)> = [
+    ("reload 5m\rshares 0 0 100", :bare_cr),
     ("window email 3d", :unknown_line),
     ("Reload 5m", :unknown_line),
     ("reload\u{a0}5m", :unknown_line),
