@@ -899,3 +899,21 @@ test "a policy whose lines end in a bare CR is refused, and not taken for one co
   expect run_under("# Last click\rshares 0 0 100\r", command, rows)
     == refused(1, "policy line 1: a CR has to be followed by LF, so end each line in LF or CR LF")
 }
+
+test "an option that's given twice is refused before any file is read" with scenarios {
+  (command, option, first, second) = each(
+    ("split missing", "--policy", "shares.txt", "windows.txt"),
+    ("split missing", "--from", "2026-03-01", "2026-03-05"),
+    ("split missing", "--before", "2026-03-01", "2026-03-05"),
+    ("compare missing", "--policy", "shares.txt", "windows.txt"),
+    ("compare missing", "--from", "2026-03-01", "2026-03-05"),
+    ("compare missing", "--before", "2026-03-01", "2026-03-05"),
+    ("explain missing A1", "--policy", "shares.txt", "windows.txt"),
+    ("invent", "--customers", "1", "2"),
+    ("invent", "--seed", "1", "2"),
+  )
+  twice = "{option} {each(first, second, "junk")} {option}{each(" ", "=")}{second}"
+  with_tool(() => {
+    expect run_command("{command} {twice}") == refused(2, "{option} was given twice (see --help)")
+  })
+}
