@@ -82,8 +82,7 @@ These hold under any policy that's accepted, and in any period.
 - An order is in a period if it was placed at or after `--from`, and earlier than `--before`. A date
   means the start of that day in UTC.
 - A period's end can't be finer than a nanosecond or in a leap second, as in the file. Unlike a
-  cell, it can't have spaces around it. Its mistakes are reported before the policy's. If an option
-  is given twice, only the last is read.
+  cell, it can't have spaces around it. Its mistakes are reported before the policy's.
 - The whole file is checked whatever the period, so the limit on sales counts all of its orders. But
   the old routine is asked only about the period's, so no other order can cause exit code 4.
 - Only a report's own lines are checked for looking alike, so a campaign's name may be in quotes for

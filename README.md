@@ -50,7 +50,7 @@ one of those instead. `12.9900`, as databases export it, is read as 12.99.
 
 The exit code is 1 for a bad file, a bad policy or an unknown order, 2 for a wrong argument or a
 file that can't be read, 3 if output was lost, and 4 if no correction explains one of the old
-routine's answers.
+routine's answers. An option that's given twice is a wrong argument, even with the same value.
 
 ## The new rules
 1. **Duplicates.** Identical visit records count once.

@@ -118,7 +118,7 @@ fn run(command: Command, add: fn([u8]) fails io.Error) {
 }
 
 fn main() -> u8 {
-  options = cli.read<Options>("credit") catch e { return cli.report(e) }
+  options = cli.read<Options>("credit", reject_repeats: true) catch e { return cli.report(e) }
   io.with_stdout(add => run(options.command, add)) catch e {
     return match e {
       Failure(failure) =>
