@@ -73,8 +73,10 @@ These hold under any policy that's accepted, and in any period.
   rule 15's invisible characters, in any mix, except outside a cell's quotes. So a cell of nothing
   else is empty. Inside a name they count, and other invisible characters count around it too.
 - The columns' own names may be in any case.
-- `split` puts a ' before a name that a spreadsheet would run as a formula. Otherwise it writes names
-  as they are, with no byte-order mark, so Excel would show an order 007 as 7 and garble accents.
+- `split` puts a ' before a name that a spreadsheet would run as a formula. It does the same after a
+  comma, semicolon, tab or line break inside a name, in case the spreadsheet is set to another
+  separator, so `shoes;+running` is written `shoes;'+running`. Otherwise it writes names as they
+  are, with no byte-order mark, so Excel would show an order 007 as 7 and garble accents.
 - The policy is read before the journeys, so its mistakes are reported first. Its lines are numbered
   from 1, counting blank ones and comments, and a bare CR doesn't start a new one.
 - In a policy, only spaces and tabs separate words, and a comment needs a line of its own. A comment

@@ -233,6 +233,12 @@ test "a campaign's name can't run as a spreadsheet formula" with scenarios {
   })
 }
 
+test "part of a name can't run as a formula in a spreadsheet with another separator"
+    with scenarios {
+  rows = "ann,2026-03-01T09:00:00Z,search,shoes;+running,,\nann,2026-03-01T09:00:00Z,,,A,1\n"
+  expect run_on(rows, "split").stdout.contains("shoes;'+running")
+}
+
 test "made-up journeys can be split" with scenarios {
   with_tool(() => {
     made_up = run_command("invent --customers 20 --seed 3").stdout
