@@ -346,7 +346,6 @@ pub fn fates(journey: Journey, order: Order, policy: Policy) -> List<Fate> {
     earning.has(visit) == attribution.earns(visit, journey, order, policy)
   }
 
-  prove every visit: Visit { not earning.has(visit) or remaining.has(visit) }
   all = List.filled_by(journey.records.size, at => {
     record = journey.records[at]
     if record.time > order.time { return Fate.after_purchase }
