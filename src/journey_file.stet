@@ -135,6 +135,8 @@ fn Gathered.add(edit self, row: Row, names: Names) {
 // Leaves out the spaces around a cell, and the invisible characters that come with joining exports
 // or pasting text: a byte-order mark, a zero-width space, the direction marks and a word joiner.
 fn trim(cell: Str) -> Str {
+  // Nearly every cell ends in visible ASCII on both sides, and then needs no decoding.
+  if cell.is_empty() or (cell[0] is '!'..='~' and cell[cell.size - 1] is '!'..='~') { return cell }
   unicode.trim_where(cell, char => {
     char.is_space() or char is '\u{feff}' | '\u{200b}' | '\u{200e}' | '\u{200f}' | '\u{2060}'
   })
