@@ -122,13 +122,14 @@ either.
 For any order, under the new rules:
 - Its credits add up exactly to its value, including any left unattributed. None is negative.
 - Nothing goes to a visit after the purchase or outside its channel's window, to a reload, or to a
-  visit that an earlier purchase used up.
+  visit that an earlier order of 0.01 or more used up.
 - A sale is unattributed only if no visit qualifies, and goes to unpaid visits only if no
   advertising visit does.
 - Each visit that's left after rules 1 to 5 has exactly one credit, or none if rule 6 gives it 0%.
   The credits are in order of time. Each is less than a cent from its exact share, and belongs to
   the visit's own campaign or unpaid channel.
-- Duplicating or reordering visit records never changes its credits.
+- Duplicating or reordering visit records never changes its credits. Nor does adding or removing
+  other orders of 0.00.
 - `explain` marks one record as sharing the sale for each visit that has a credit. For every other
   record, it gives the first rule that leaves it out.
 
@@ -167,6 +168,9 @@ answers, and refuses others, is only tested.
 
 **Only tested:**
 - Reading the file and its times, a policy and a period's ends, and finding the order to explain.
+  That includes ignoring invisible characters around a cell, and refusing a value such as `12.990`,
+  a bare CR in a policy or an option that's given twice.
+- That an order of 0.00 changes no other order's old credits.
 - The default numbers, the order of visits at the same moment, and who gets a spare cent.
 - All that's printed. That includes that `split` has rows for just the period's orders, that
   `compare` has no line that they don't give it, and that no two lines have the same label.
@@ -175,7 +179,9 @@ answers, and refuses others, is only tested.
 `split`, `compare` and `explain` are checked against a separate slow model, which has its own
 version of the old routine, under the defaults and under generated policies and periods.
 
-The file is held in memory. Half a million customers (3.6 million rows) took 870 MB, with 2 seconds
-to split and 12 to compare. For each order, `split` goes back only to the previous purchase, but
-`compare` has to give the old routine all of the customer's records. So one customer with 10,000
-records and 1,000 orders took 8 seconds to compare, and twice as many take four times as long.
+The file is held in memory. Half a million customers (3.6 million rows) took 890 MB, with about 3
+seconds to split and 18 to compare. For each order, `split` goes back only to the previous order of
+0.01 or more, and no further than the windows reach. `compare` has to give the old routine all of
+the customer's records. So one customer with 10,000 records and 1,000 orders took about 15 seconds
+to compare, and twice as many take four times as long. `split` grows that way too if those orders
+are all free and the visits are still in their windows: it took 2 seconds, for 5 million rows.

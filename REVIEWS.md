@@ -99,3 +99,9 @@ Each of these follows the written rules, and exits 0 with no warning.
    a blank label. Should such characters be ignored around a cell, as spaces are?
 3. **A dot between thousands is read as a decimal point** if the value ends in 0. In a currency with
    no cents, orders of `12.990` and `990` come to 1,002.99. Should a third decimal place be refused?
+
+## What the owner decided
+
+Five of the cases above were bugs, and are mended: an order of 0.00, invisible characters, a dot
+between thousands, a bare CR in a policy, and an option that's given twice. The others are settled
+as the program stands. That includes the ' inside a name, where NOTES.md was wrong.
