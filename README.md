@@ -42,7 +42,7 @@ also too old, the earlier one gets the change.
 The file is a CSV with the columns `customer`, `time`, `channel`, `campaign`, `order` and `value`,
 as in [examples/journeys.csv](examples/journeys.csv). A visit's row has a channel and a campaign
 (none for an unpaid channel, such as `direct`), and an order's row has an order and a value. Times
-are RFC 3339, and are compared to the nanosecond.
+are RFC 3339, and are compared to the nanosecond. One bad row refuses the whole file.
 
 A value has a point before its cents, and nothing between thousands. One that ends in a point and
 exactly three digits refuses the file, since `12.990` could mean either `12990.00` or `12.99`. Write
@@ -61,6 +61,7 @@ routine's answers. An option that's given twice is a wrong argument, even with t
 4. **Repeats.** A purchase uses up the visits before it, so the next one can't credit them. An
    order of 0.00 uses up none, though it's counted and reported like any other.
 5. **Direct.** Unpaid visits, such as direct arrivals, earn only if no advertising visit is left.
+   Then they share the sale, whichever unpaid channels they came by.
 6. **Shares.** The first visit, those between together, and the last each get their percentage. Two
    visits divide the sale in the ratio of first to last, or in halves if both are 0, and one gets it
    all. With none, the sale is unattributed. A visit whose exact share is 0% doesn't earn.
@@ -157,7 +158,8 @@ For any comparison that's produced:
   change under a correction is the difference that it makes to that line's orders.
 - Double counting is just the change from Duplicates and Reloads. A customer with no duplicate or
   reload adds nothing to it.
-- An order counts as changed by a correction exactly if that changes what some line gets from it.
+- An order counts as changed by a correction exactly if that changes what some line gets from it, so
+  losing a share of 0.00 isn't a change.
 - Changing windows or shares can't move Old, Arithmetic or Double counting, and changing the reload
   gap can't move Old or Arithmetic. This assumes that the Python always gives the same answer to the
   same question.
