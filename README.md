@@ -48,6 +48,12 @@ A value has a point before its cents, and nothing between thousands. One that en
 exactly three digits refuses the file, since `12.990` could mean either `12990.00` or `12.99`. Write
 one of those instead. `12.9900`, as databases export it, is read as 12.99.
 
+Two kinds of damage leave a valid CSV, so they give a wrong answer with no warning:
+- A file that's cut inside its last value is accepted. If `120.00` is cut to `12`, the order is
+  worth 12.00.
+- Two stray quotes in an ignored column, such as `note`, can hide rows. All that lies between them
+  is read as one cell.
+
 The exit code is 1 for a bad file, a bad policy or an unknown order, 2 for a wrong argument or a
 file that can't be read, 3 if output was lost, and 4 if no correction explains one of the old
 routine's answers. An option that's given twice is a wrong argument, even with the same value.
