@@ -9,6 +9,22 @@ fn with_tool(scene: fn()) {
   scenarios.run(main, autostart: false, files: [("example.csv", example)], scene)
 }
 
+// Runs a command that reads `-`, with the header and these rows on standard input. A policy, even
+// an empty one, is saved in a file that --policy names.
+fn run_on(command: Str, rows: Str, policy: Str? = none) -> CommandResult {
+  var result = CommandResult {}
+  with_tool(() => {
+    if policy is some(text) { write_file("team.txt", text) }
+    option = if policy is none { "" } else { " --policy team.txt" }
+    result = run_command("{command}{option}", input: header + rows)
+  })
+
+  result
+}
+
+// A report's lines, with one space in place of the padding between columns.
+fn squeezed(lines: [Str]) -> List<Text> { lines.map(line => line.words().list().join(" ")) }
+
 fn printed(lines: Str) -> CommandResult { CommandResult { stdout: "{lines}\n" } }
 
 fn refused(exit_code: u8, message: Str) -> CommandResult {
@@ -52,19 +68,15 @@ test "a visit that's a nanosecond after the purchase earns nothing" with scenari
     customer,order,visited,channel,campaign,credit
     ann,A,2026-03-01T09:00:00.0000011Z,search,tied,1.00
     """
-  with_tool(() => {
-    expect run_command("split -", input: header + rows) == printed(expected)
-    expect run_command("compare -", input: header + rows).stdout
-      .starts_with("1 order, worth 1.00. The old routine accounts for 1.00.")
-  })
+  expect run_on("split -", rows) == printed(expected)
+  expect run_on("compare -", rows).stdout
+    .starts_with("1 order, worth 1.00. The old routine accounts for 1.00.")
 }
 
 test "a purchase in a leap second is refused, and not moved past a later visit" with scenarios {
   rows = "ann,2016-12-31T23:59:60.9Z,,,A,1\nann,2017-01-01T00:00:00.1Z,search,late,,\n"
-  with_tool(() => {
-    expect run_command("split -", input: header + rows)
-      == refused(1, "line 2: the time can't be finer than a nanosecond, or in a leap second")
-  })
+  expect run_on("split -", rows)
+    == refused(1, "line 2: the time can't be finer than a nanosecond, or in a leap second")
 }
 
 test "compare explains the example's changes" with scenarios {
@@ -106,9 +118,7 @@ test "compare explains the example's changes" with scenarios {
 }
 
 test "compare takes a file with no orders" with scenarios {
-  with_tool(() => {
-    expect run_command("compare -", input: header).stdout.starts_with("0 orders, worth 0.00.")
-  })
+  expect run_on("compare -", "").stdout.starts_with("0 orders, worth 0.00.")
 }
 
 test "compare is exact when the orders add up to the limit" with scenarios {
@@ -118,15 +128,13 @@ test "compare is exact when the orders add up to the limit" with scenarios {
     ann,2026-03-01T11:00:00Z,,,A,999999999999999.99
     bob,2026-03-01T11:00:00Z,,,B,0.01
     """
-  with_tool(() => {
-    lines = run_command("compare -", input: header + rows).stdout.lines()
-    expect lines[3..7].map(line => line.words().list().join(" ")) == [
-      "shoes 400,000,000,000,000.00 +100,000,000,000,000.00 . . 500,000,000,000,000.00",
-      "newsletter 400,000,000,000,000.00 +99,999,999,999,999.99 . . 499,999,999,999,999.99",
-      "(unattributed) 0.01 . . . 0.01",
-      "Total 800,000,000,000,000.01 +199,999,999,999,999.99 . . 1,000,000,000,000,000.00",
-    ]
-  })
+  lines = run_on("compare -", rows).stdout.lines()
+  expect squeezed(lines[3..7]) == [
+    "shoes 400,000,000,000,000.00 +100,000,000,000,000.00 . . 500,000,000,000,000.00",
+    "newsletter 400,000,000,000,000.00 +99,999,999,999,999.99 . . 499,999,999,999,999.99",
+    "(unattributed) 0.01 . . . 0.01",
+    "Total 800,000,000,000,000.01 +199,999,999,999,999.99 . . 1,000,000,000,000,000.00",
+  ]
 }
 
 test "compare prints nothing if it can't explain the old routine" with scenarios {
@@ -166,28 +174,21 @@ test "explain shows one order" with scenarios {
 test "a name can't put control characters in a report" with scenarios {
   name = "a\u{1b}[2J"
   rows = "{name},2026-03-01T09:00:00Z,search,{name},,\n{name},2026-03-01T09:00:00Z,,,A,1\n"
-  with_tool(() => {
-    for command in ["compare -", "explain - A"] {
-      result = run_command(command, input: header + rows)
-      expect result.exit_code == 0 and not result.stdout.contains("\u{1b}")
-    }
-  })
+  for command in ["compare -", "explain - A"] {
+    result = run_on(command, rows)
+    expect result.exit_code == 0 and not result.stdout.contains("\u{1b}")
+  }
 }
 
 // Returns the label of each line that `compare` prints for an order that these campaigns share.
 fn labels_for(campaigns: [Text]) -> List<Text> {
-  var file = header + "ann,2026-03-01T09:00:00Z,,,A,1\n"
+  var rows = "ann,2026-03-01T09:00:00Z,,,A,1\n"
   for campaign in campaigns {
-    file += "ann,2026-03-01T09:00:00Z,search,\"{campaign.replace("\"", "\"\"")}\",,\n"
+    rows += "ann,2026-03-01T09:00:00Z,search,\"{campaign.replace("\"", "\"\"")}\",,\n"
   }
 
-  var labels = List<Text>()
-  with_tool(() => {
-    lines = run_command("compare -", input: file).stdout.lines()
-    labels = lines[3..4 + campaigns.size].map(line => "{line.cut_text("  ").0}")
-  })
-
-  labels
+  lines = run_on("compare -", rows).stdout.lines()
+  lines[3..4 + campaigns.size].map(line => "{line.cut_text("  ").0}")
 }
 
 test "a campaign's line can't pass for the total, or for another's" with scenarios {
@@ -228,15 +229,13 @@ test "no two lines look the same, whatever the campaigns are called" with scenar
 
 test "a campaign's name can't run as a spreadsheet formula" with scenarios {
   rows = "ann,2026-03-01T09:00:00Z,search,=1+1,,\nann,2026-03-01T09:00:00Z,,,A,1\n"
-  with_tool(() => {
-    expect run_command("split -", input: header + rows).stdout.contains("'=1+1")
-  })
+  expect run_on("split -", rows).stdout.contains("'=1+1")
 }
 
 test "part of a name can't run as a formula in a spreadsheet with another separator"
     with scenarios {
   rows = "ann,2026-03-01T09:00:00Z,search,shoes;+running,,\nann,2026-03-01T09:00:00Z,,,A,1\n"
-  expect run_on(rows, "split").stdout.contains("shoes;'+running")
+  expect run_on("split -", rows).stdout.contains("shoes;'+running")
 }
 
 test "made-up journeys can be split" with scenarios {
@@ -254,10 +253,11 @@ test "input that can't be used is refused, and nothing is printed" with scenario
     expect run_command("split x") == refused(2, "\"x\": no such file or folder")
     expect run_command("split -", input: [0xff]) == refused(1, "the file isn't UTF-8")
     expect run_command("split -") == refused(1, "the header has no column named customer")
-    expect run_command("split -", input: header + "ann,2026-03-01T09:00:00Z,email,,,")
-      == refused(1, "line 2: the campaign is missing")
     expect run_command("").exit_code == 2
   })
+
+  expect run_on("split -", "ann,2026-03-01T09:00:00Z,email,,,")
+    == refused(1, "line 2: the campaign is missing")
 }
 
 test "a reader that goes away ends the tool with 141" with scenarios {
@@ -268,17 +268,6 @@ test "a reader that goes away ends the tool with 141" with scenarios {
   })
 }
 
-// Runs a command with this policy, and these rows on standard input.
-fn run_under(policy: Str, command: Str, rows: Str) -> CommandResult {
-  var result = CommandResult {}
-  with_tool(() => {
-    write_file("team.txt", policy)
-    result = run_command("{command} --policy team.txt", input: header + rows)
-  })
-
-  result
-}
-
 test "each command follows the policy's windows and reload gap" with scenarios {
   policy = "advertising email 1h\nreload 0m\n"
   rows = """
@@ -287,19 +276,19 @@ test "each command follows the policy's windows and reload gap" with scenarios {
     ann,2026-03-01T09:00:00Z,email,newsletter,,
     ann,2026-03-01T10:00:00Z,,,A,10
     """
-  expect run_under(policy, "split -", rows).stdout.lines()[1..]
+  expect run_on("split -", rows, policy).stdout.lines()[1..]
     == ["ann,A,2026-03-01T09:00:00Z,email,newsletter,10.00"]
-  expect not run_under(policy, "compare -", rows).stdout.contains("(unattributed)")
-  expect run_under(policy, "explain - A", rows).stdout.lines()[3..6].map(line => line[43..]) == [
-    "nothing: a visit expires after its channel's window",
-    "shares the sale",
-    "nothing: a record that was logged twice counts once",
+  expect not run_on("compare -", rows, policy).stdout.contains("(unattributed)")
+  expect squeezed(run_on("explain - A", rows, policy).stdout.lines()[3..6]) == [
+    "2026-03-01T08:59:59Z email newsletter nothing: a visit expires after its channel's window",
+    "2026-03-01T09:00:00Z email newsletter shares the sale",
+    "2026-03-01T09:00:00Z email newsletter nothing: a record that was logged twice counts once",
   ]
 }
 
 test "a policy that can't be used is refused, and nothing is printed" with scenarios {
   command = each("split -", "compare -", "explain - A")
-  expect run_under("\nreload\n", command, "a bad row")
+  expect run_on(command, "a bad row", policy: "\nreload\n")
     == refused(1, "policy line 2: reload needs just a length, as in: reload 30m")
   with_tool(() => {
     expect run_command("{command} --policy x") == refused(2, "\"x\": no such file or folder")
@@ -329,20 +318,20 @@ test "a policy can add a channel, which comes after the six in a tie" with scena
     bob,B1,2026-03-05T09:00:00Z,display,flash,5.01
     bob,B1,2026-03-05T09:00:00Z,sms,flash,5.00
     """
-  expect run_under(policy, "split -", rows) == printed(expected)
+  expect run_on("split -", rows, policy) == printed(expected)
 }
 
 test "a channel that the policy doesn't have is refused with those that it has" with scenarios {
   row = "ann,2026-03-01T09:00:00Z,radio,jingle,,"
   message = "line 2: the channel should be one of search, affiliate, email, social, display, direct"
-  expect run_under("", "split -", row) == refused(1, message)
-  expect run_under("advertising sms 1d\nadvertising app 1d", "split -", row)
+  expect run_on("split -", row, policy: "") == refused(1, message)
+  expect run_on("split -", row, policy: "advertising sms 1d\nadvertising app 1d")
     == refused(1, "{message}, app, sms")
 }
 
 test "a second line for a channel is refused, even as another kind" with scenarios {
   rows = "ann,2026-03-01T09:00:00Z,search,shoes,,\nann,2026-03-01T10:00:00Z,,,A1,10.00\n"
-  expect run_under("# A slip\nadvertising sms 2d\nunpaid sms 3d\n", "compare -", rows)
+  expect run_on("compare -", rows, policy: "# A slip\nadvertising sms 2d\nunpaid sms 3d\n")
     == refused(1, "policy line 3: an earlier line has the same channel")
 }
 
@@ -355,8 +344,8 @@ test "unpaid visits share one split, and tie in the same order under Old" with s
     ann,2026-03-01T09:00:00Z,direct,,,
     ann,2026-03-01T10:00:00Z,,,A,100
     """
-  lines = run_under(policy, "compare -", rows).stdout.lines()
-  expect lines[3..7].map(line => line.words().list().join(" ")) == [
+  lines = run_on("compare -", rows, policy).stdout.lines()
+  expect squeezed(lines[3..7]) == [
     "(direct) 40.00 . . . 40.00",
     "(zine) 40.00 . . . 40.00",
     "(app) 10.00 . . . 10.00",
@@ -373,26 +362,26 @@ test "an unpaid visit comes before any campaign at the same moment, under Old to
     ann,2026-03-01T09:30:00Z,email,newsletter,,
     ann,2026-03-01T10:00:00Z,,,A,100
     """
-  lines = run_under("unpaid organic 1d", "explain - A", rows).stdout.lines()
+  lines = run_on("explain - A", rows, policy: "unpaid organic 1d").stdout.lines()
   expect lines[3].ends_with("nothing: unpaid visits give way to advertising")
-  expect lines[10].words().list() == ["(organic)", "40.00", ".", ".", "-40.00", "0.00"]
+  expect squeezed(lines)[10] == "(organic) 40.00 . . -40.00 0.00"
 }
 
 test "an unpaid channel has no campaign, and none can have its label" with scenarios {
   policy = "unpaid organic 7d\nadvertising sms 1d\n"
   order = "ann,2026-03-01T10:00:00Z,,,A1,10.00\n"
-  expect run_under(policy, "split -", "ann,2026-03-01T09:00:00Z,organic,shoes,,\n{order}")
+  expect run_on("split -", "ann,2026-03-01T09:00:00Z,organic,shoes,,\n{order}", policy)
     == refused(1, "line 2: an unpaid visit can't have a campaign")
-  expect run_under(policy, "split -", "ann,2026-03-01T09:00:00Z,sms,,,\n{order}")
+  expect run_on("split -", "ann,2026-03-01T09:00:00Z,sms,,,\n{order}", policy)
     == refused(1, "line 2: the campaign is missing")
-  expect run_under(policy, "split -", "ann,2026-03-01T09:00:00Z,search,(organic),,\n{order}")
+  expect run_on("split -", "ann,2026-03-01T09:00:00Z,search,(organic),,\n{order}", policy)
     == refused(1, "line 2: a campaign can't be called (direct) or (organic) or (unattributed)")
-  expect run_under("", "split -", "ann,2026-03-01T09:00:00Z,search,(direct),,\n{order}")
+  expect run_on("split -", "ann,2026-03-01T09:00:00Z,search,(direct),,\n{order}", policy: "")
     == refused(1, "line 2: a campaign can't be called (direct) or (unattributed)")
 
   // A name that only looks like the label is spelled out, even if the channel has no line.
   for (name, label) in [("(organic\u{200b})", `"(organic\u{200b})"`), ("(sms)", "(sms)")] {
-    result = run_under(policy, "compare -", "ann,2026-03-01T09:00:00Z,search,{name},,\n{order}")
+    result = run_on("compare -", "ann,2026-03-01T09:00:00Z,search,{name},,\n{order}", policy)
     expect result.stdout.lines()[3].starts_with("{label} ")
   }
 }
@@ -421,7 +410,7 @@ test "split follows the policy's shares" with scenarios {
     bob,B1,2026-03-02T09:00:00Z,email,newsletter,66.67
     cho,C1,2026-03-01T09:00:00Z,social,spring,25.00
     """
-  expect run_under(policy, "split -", rows) == printed(expected)
+  expect run_on("split -", rows, policy) == printed(expected)
 }
 
 test "a share of 0% has no row, and one that rounds to 0.00 has" with scenarios {
@@ -443,7 +432,7 @@ test "a share of 0% has no row, and one that rounds to 0.00 has" with scenarios 
     bob,B1,2026-03-01T09:00:00Z,search,shoes,25.01
     bob,B1,2026-03-02T09:00:00Z,email,newsletter,25.00
     """
-  expect run_under(policy, "split -", rows) == printed(expected)
+  expect run_on("split -", rows, policy) == printed(expected)
 }
 
 test "compare shows a policy's own shares as an eighth correction" with scenarios {
@@ -493,7 +482,7 @@ test "compare shows a policy's own shares as an eighth correction" with scenario
     Direct      Policy                        1  unpaid visits give way to advertising
     Shares      Policy                        2  a visit gets only what the policy gives its place
     """
-  expect run_under(policy, "compare -", rows) == printed(expected)
+  expect run_on("compare -", rows, policy) == printed(expected)
 }
 
 test "explain says that a visit's place gets nothing" with scenarios {
@@ -524,7 +513,7 @@ test "explain says that a visit's place gets nothing" with scenarios {
     (organic)            .         .           .        .        .        .  -80.00        .
     Total                .         .           .        .        .        .       .        .
     """
-  expect run_under(policy, "explain - A1", rows) == printed(expected)
+  expect run_on("explain - A1", rows, policy) == printed(expected)
 }
 
 test "policy prints the defaults, which change no answer, and nor does an empty policy"
@@ -564,13 +553,6 @@ const three_months = """
   cy,2026-03-25T10:00:00Z,,,C1,50.00
   """
 
-// Runs a command with these rows on standard input.
-fn run_on(rows: Str, command: Str) -> CommandResult {
-  var result = CommandResult {}
-  with_tool(() => { result = run_command("{command} -", input: header + rows) })
-  result
-}
-
 test "split has rows for just the period's orders" with scenarios {
   expected = """
     customer,order,visited,channel,campaign,credit
@@ -578,8 +560,8 @@ test "split has rows for just the period's orders" with scenarios {
     bob,B1,2026-03-08T09:00:00Z,email,newsletter,50.00
     cy,C1,2026-03-25T09:00:00Z,search,shoes,50.00
     """
-  expect run_on(three_months, "split {march}") == printed(expected)
-  expect run_on(three_months, "split --before 2026-02-01") == run_on("", "split")
+  expect run_on("split {march} -", three_months) == printed(expected)
+  expect run_on("split --before 2026-02-01 -", three_months) == run_on("split -", "")
 }
 
 test "a period has its first nanosecond and not its end, whatever an order's offset"
@@ -604,8 +586,8 @@ test "a period has its first nanosecond and not its end, whatever an order's off
     c,C1,2026-03-31T23:59:59.999999999Z,search,shoes,3.00
     e,E1,2026-03-01T01:00:00Z,search,shoes,5.00
     """
-  expect run_on(rows, "split {march}") == printed(expected)
-  expect run_on(rows, "split --from 2026-03-31T23:59:59.999999999Z --before 2026-04-01").stdout
+  expect run_on("split {march} -", rows) == printed(expected)
+  expect run_on("split --from 2026-03-31T23:59:59.999999999Z --before 2026-04-01 -", rows).stdout
       .lines()[1..]
     == ["c,C1,2026-03-31T23:59:59.999999999Z,search,shoes,3.00"]
 }
@@ -619,7 +601,7 @@ const across_months = """
   """
 
 test "visits and purchases from before a period still count for its orders" with scenarios {
-  expect run_on(across_months, "split {march}").stdout.lines()[1..]
+  expect run_on("split {march} -", across_months).stdout.lines()[1..]
     == ["ann,A2,2026-02-28T09:00:00Z,search,left,10.00"]
 }
 
@@ -655,7 +637,7 @@ test "a period has to end after it begins" with scenarios {
 
 test "a bad row outside the period still refuses the file" with scenarios {
   command = each("split", "compare")
-  expect run_on("{three_months}\ndee,2026-06-01T09:00:00Z,,,D1,-5.00", "{command} {march}")
+  expect run_on("{command} {march} -", "{three_months}\ndee,2026-06-01T09:00:00Z,,,D1,-5.00")
     == refused(
       1,
       "line 13: the value should be a whole number of cents, from 0.00 up, such as 12.50",
@@ -696,7 +678,7 @@ test "compare names the period, and has only the lines that its orders give" wit
     Repeats     Policy                        0  a purchase uses up the visits before it
     Direct      Policy                        0  direct arrivals give way to advertising
     """
-  expect run_on(three_months, "compare {march}") == printed(expected)
+  expect run_on("compare {march} -", three_months) == printed(expected)
 }
 
 test "compare takes one end with an offset, and a policy" with scenarios {
@@ -732,7 +714,7 @@ test "compare takes one end with an offset, and a policy" with scenarios {
     Shares      Policy                        1  a visit gets only what the policy gives its place
     """
   policy = "advertising sms 2d\nshares 0 0 100\n"
-  expect run_under(policy, "compare --from 2026-03-01T00:00:00-05:00 -", rows) == printed(expected)
+  expect run_on("compare --from 2026-03-01T00:00:00-05:00 -", rows, policy) == printed(expected)
 }
 
 test "a period with no orders is compared as a file with none is" with scenarios {
@@ -755,8 +737,8 @@ test "a period with no orders is compared as a file with none is" with scenarios
     Repeats     Policy                        0  a purchase uses up the visits before it
     Direct      Policy                        0  direct arrivals give way to advertising
     """
-  expect run_on(three_months, "compare --before 2026-02-01") == printed(expected)
-  expect run_on("", "compare") == printed(expected.lines()[1..].join("\n"))
+  expect run_on("compare --before 2026-02-01 -", three_months) == printed(expected)
+  expect run_on("compare -", "") == printed(expected.lines()[1..].join("\n"))
 }
 
 test "an end may be written as any time in the file, and is shown in UTC" with scenarios {
@@ -767,13 +749,13 @@ test "an end may be written as any time in the file, and is shown in UTC" with s
     ("2026-03-01t05:30:00.250+0530", "2026-03-01T00:00:00.25Z"),
     ("2026-03-01T00:00:00.000000001000z", "2026-03-01T00:00:00.000000001Z"),
   )
-  expect run_on("", "compare --from {written}").stdout.lines()[0] == "Period: from {shown}."
+  expect run_on("compare --from {written} -", "").stdout.lines()[0] == "Period: from {shown}."
 }
 
 test "the old routine still counts a visit that a purchase before the period used up"
     with scenarios {
-  lines = run_on(across_months, "compare {march}").stdout.lines()
-  expect lines[4..7].map(line => line.words().list().join(" ")) == [
+  lines = run_on("compare {march} -", across_months).stdout.lines()
+  expect squeezed(lines[4..7]) == [
     "left 4.00 +1.00 . +5.00 10.00",
     "spent 4.00 +1.00 . -5.00 0.00",
     "Total 8.00 +2.00 . . 10.00",
@@ -802,7 +784,7 @@ test "an order of 0.00 has its rows, and leaves its visits for the next sale" wi
     bob,B2,2026-03-03T09:00:00Z,email,newsletter,40.00
     bob,B2,2026-03-05T09:00:00Z,affiliate,coupons,40.00
     """
-  expect run_on(with_gifts, "split") == printed(expected)
+  expect run_on("split -", with_gifts) == printed(expected)
 }
 
 test "explain says that an order of 0.01 used up a visit, and one of 0.00 didn't" with scenarios {
@@ -826,9 +808,7 @@ test "explain says that an order of 0.01 used up a visit, and one of 0.00 didn't
     spring               .         .           .        .        .   -32.00       .
     Total                .         .           .        .        .        .       .
     """
-  with_tool(() => {
-    expect run_command("explain - B2", input: header + with_gifts) == printed(expected)
-  })
+  expect run_on("explain - B2", with_gifts) == printed(expected)
 }
 
 test "an order of 0.00 uses up no visits, in a period or before it" with scenarios {
@@ -859,7 +839,7 @@ test "an order of 0.00 uses up no visits, in a period or before it" with scenari
     Repeats     Policy                        1  a purchase uses up the visits before it
     Direct      Policy                        0  direct arrivals give way to advertising
     """
-  expect run_on(with_gifts, "compare --from 2026-03-01T10:00:01Z") == printed(expected)
+  expect run_on("compare --from 2026-03-01T10:00:01Z -", with_gifts) == printed(expected)
 }
 
 test "an invisible character around a cell doesn't make another customer or campaign"
@@ -874,12 +854,12 @@ test "an invisible character around a cell doesn't make another customer or camp
     customer,order,visited,channel,campaign,credit
     ann,A1,2026-03-01T09:00:00Z,search,shoes,200.00
     """
-  expect run_on(rows, "split") == printed(expected)
+  expect run_on("split -", rows) == printed(expected)
 }
 
 test "a campaign that's just an invisible character is missing" with scenarios {
   rows = "ann,2026-03-01T10:00:00Z,,,A1,20.00\nann,2026-03-01T09:00:00Z,search,\u{200b},,\n"
-  expect run_on(rows, "compare") == refused(1, "line 3: the campaign is missing")
+  expect run_on("compare -", rows) == refused(1, "line 3: the campaign is missing")
 }
 
 test "a value that may have a dot between thousands is refused" with scenarios {
@@ -890,7 +870,7 @@ test "a value that may have a dot between thousands is refused" with scenarios {
     """
   problem = "the value can't end in a point and three digits, which could be thousands or decimals"
   advice = "write two decimals and nothing between thousands, as in 12990.00 or 12.99"
-  expect run_on(rows, each("split", "compare", "split --before 2026-01-01"))
+  expect run_on(each("split -", "compare -", "split --before 2026-01-01 -"), rows)
     == refused(1, "line 4: {problem}: {advice}")
 }
 
@@ -902,7 +882,7 @@ test "a policy whose lines end in a bare CR is refused, and not taken for one co
     ann,2026-03-03T19:00:00Z,,,A1,100.00
     """
   command = each("split -", "compare -", "explain - A1")
-  expect run_under("# Last click\rshares 0 0 100\r", command, rows)
+  expect run_on(command, rows, policy: "# Last click\rshares 0 0 100\r")
     == refused(1, "policy line 1: a CR has to be followed by LF, so end each line in LF or CR LF")
 }
 
