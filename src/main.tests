@@ -1,174 +1,11 @@
 // These tests run the real main on a simulated machine.
 import server/scenarios { CommandResult, run_command, start_command, write_file }
-import ./legacy { Legacy }
-
-const example: [u8] = embed "../examples/journeys.csv"
-const header = "customer,time,channel,campaign,order,value\n"
-
-fn with_tool(scene: fn()) {
-  scenarios.run(main, autostart: false, files: [("example.csv", example)], scene)
-}
-
-// Runs a command that reads `-`, with the header and these rows on standard input. A policy, even
-// an empty one, is saved in a file that --policy names.
-fn run_on(command: Str, rows: Str, policy: Str? = none) -> CommandResult {
-  var result = CommandResult {}
-  with_tool(() => {
-    if policy is some(text) { write_file("team.txt", text) }
-    option = if policy is none { "" } else { " --policy team.txt" }
-    result = run_command("{command}{option}", input: header + rows)
-  })
-
-  result
-}
-
-// A report's lines, with one space in place of the padding between columns.
-fn squeezed(lines: [Str]) -> List<Text> { lines.map(line => line.words().list().join(" ")) }
-
-fn printed(lines: Str) -> CommandResult { CommandResult { stdout: "{lines}\n" } }
-
-fn refused(exit_code: u8, message: Str) -> CommandResult {
-  CommandResult { exit_code, stderr: "credit: {message}\n" }
-}
-
-test "split prints the example's credits" with scenarios {
-  // The writer for spreadsheets quotes the rows that have parentheses.
-  expected = """
-    customer,order,visited,channel,campaign,credit
-    ann,A1,2026-03-01T09:00:00Z,search,shoes,50.00
-    ann,A1,2026-03-03T18:00:00Z,email,newsletter,50.00
-    bob,B1,2026-03-02T08:00:00Z,social,spring,20.00
-    bob,B1,2026-03-03T08:00:00Z,search,shoes,10.00
-    bob,B1,2026-03-04T08:00:00Z,email,newsletter,19.99
-    cho,C1,2026-03-05T12:00:00Z,affiliate,coupons,40.00
-    cho,C1,2026-03-06T12:00:00Z,search,shoes,40.00
-    dev,D1,2026-03-07T10:00:00Z,social,spring,60.00
-    dev,D1,2026-03-08T20:00:00Z,display,banners,60.00
-    eve,E1,2026-03-08T07:00:00Z,email,newsletter,100.00
-    eve,E1,2026-03-10T07:00:00Z,search,shoes,100.00
-    fay,F1,2026-03-11T15:00:00Z,social,spring,60.00
-    "fay","F2","","","(unattributed)","25.00"
-    gus,G1,2026-03-12T11:00:00Z,email,newsletter,75.00
-    gus,G1,2026-03-13T11:00:00Z,search,shoes,75.00
-    "hal","H1","2026-03-15T16:00:00Z","direct","(direct)","30.00"
-    """
-  with_tool(() => {
-    expect run_command("split example.csv") == printed(expected)
-    expect run_command("split -", input: example) == printed(expected)
-  })
-}
-
-test "a visit that's a nanosecond after the purchase earns nothing" with scenarios {
-  rows = """
-    ann,2026-03-01T09:00:00.000001100Z,,,A,1
-    ann,2026-03-01T09:00:00.000001100Z,search,tied,,
-    ann,2026-03-01T09:00:00.000001101Z,search,late,,
-    """
-  expected = """
-    customer,order,visited,channel,campaign,credit
-    ann,A,2026-03-01T09:00:00.0000011Z,search,tied,1.00
-    """
-  expect run_on("split -", rows) == printed(expected)
-  expect run_on("compare -", rows).stdout
-    .starts_with("1 order, worth 1.00. The old routine accounts for 1.00.")
-}
+import ./commands/helpers { header, printed, refused, run_on, squeezed, with_tool }
 
 test "a purchase in a leap second is refused, and not moved past a later visit" with scenarios {
   rows = "ann,2016-12-31T23:59:60.9Z,,,A,1\nann,2017-01-01T00:00:00.1Z,search,late,,\n"
   expect run_on("split -", rows)
     == refused(1, "line 2: the time can't be finer than a nanosecond, or in a leap second")
-}
-
-test "compare explains the example's changes" with scenarios {
-  expected = """
-    9 orders, worth 814.99. The old routine accounts for 795.00.
-
-    Campaign           Old  Arithmetic  Double counting  Policy     New
-    shoes           192.00      +10.00            +8.00  +65.00  275.00
-    newsletter      160.00       +9.99                .  +75.00  244.99
-    spring          153.00           .           +12.00  -25.00  140.00
-    banners         152.00           .           -12.00  -80.00   60.00
-    coupons          48.00           .            -8.00       .   40.00
-    (direct)         90.00           .                .  -60.00   30.00
-    (unattributed)    0.00           .                .  +25.00   25.00
-    Total           795.00      +19.99                .       .  814.99
-
-    Campaign        Two visits  Rounding  Duplicates  Reloads  Windows  Repeats  Direct
-    shoes               +10.00         .       +8.00        .   +20.00        .  +45.00
-    newsletter          +10.00     -0.01           .        .   +60.00        .  +15.00
-    spring                   .         .           .   +12.00        .   -25.00       .
-    banners                  .         .           .   -12.00   -80.00        .       .
-    coupons                  .         .       -8.00        .        .        .       .
-    (direct)                 .         .           .        .        .        .  -60.00
-    (unattributed)           .         .           .        .        .   +25.00       .
-    Total               +20.00     -0.01           .        .        .        .       .
-
-    Correction  Cause            Orders changed  New rule
-    Two visits  Arithmetic                    1  two visits share all of a sale, and not 80%
-    Rounding    Arithmetic                    1  rounding neither loses nor invents a cent
-    Duplicates  Double counting               1  a record that was logged twice counts once
-    Reloads     Double counting               1  a reload is part of the visit before it
-    Windows     Policy                        1  a visit expires after its channel's window
-    Repeats     Policy                        1  a purchase uses up the visits before it
-    Direct      Policy                        1  direct arrivals give way to advertising
-    """
-  with_tool(() => {
-    expect run_command("compare example.csv") == printed(expected)
-  })
-}
-
-test "compare takes a file with no orders" with scenarios {
-  expect run_on("compare -", "").stdout.starts_with("0 orders, worth 0.00.")
-}
-
-test "compare is exact when the orders add up to the limit" with scenarios {
-  rows = """
-    ann,2026-03-01T09:00:00Z,search,shoes,,
-    ann,2026-03-01T10:00:00Z,email,newsletter,,
-    ann,2026-03-01T11:00:00Z,,,A,999999999999999.99
-    bob,2026-03-01T11:00:00Z,,,B,0.01
-    """
-  lines = run_on("compare -", rows).stdout.lines()
-  expect squeezed(lines[3..7]) == [
-    "shoes 400,000,000,000,000.00 +100,000,000,000,000.00 . . 500,000,000,000,000.00",
-    "newsletter 400,000,000,000,000.00 +99,999,999,999,999.99 . . 499,999,999,999,999.99",
-    "(unattributed) 0.01 . . . 0.01",
-    "Total 800,000,000,000,000.01 +199,999,999,999,999.99 . . 1,000,000,000,000,000.00",
-  ]
-}
-
-test "compare prints nothing if it can't explain the old routine" with scenarios {
-  Legacy.split_sale.answer_next(Map.of_pairs([("2shoes", 100)]))
-  with_tool(() => {
-    expect run_command("compare example.csv")
-      == refused(4, "no correction explains the old answer for order A1")
-  })
-}
-
-test "explain shows one order" with scenarios {
-  expected = """
-    Order D1, worth 120.00, was placed by dev at 2026-03-08T20:15:00Z.
-
-    Visited               Channel  Campaign  Under the new rules
-    2026-03-07T10:00:00Z  social   spring    shares the sale
-    2026-03-08T20:00:00Z  display  banners   shares the sale
-    2026-03-08T20:01:00Z  display  banners   nothing: a reload is part of the visit before it
-    2026-03-08T20:04:00Z  display  banners   nothing: a reload is part of the visit before it
-
-    Campaign     Old  Arithmetic  Double counting  Policy     New
-    banners    72.00           .           -12.00       .   60.00
-    spring     48.00           .           +12.00       .   60.00
-    Total     120.00           .                .       .  120.00
-
-    Campaign  Two visits  Rounding  Duplicates  Reloads  Windows  Repeats  Direct
-    banners            .         .           .   -12.00        .        .       .
-    spring             .         .           .   +12.00        .        .       .
-    Total              .         .           .        .        .        .       .
-    """
-  with_tool(() => {
-    expect run_command("explain example.csv D1") == printed(expected)
-    expect run_command("explain example.csv Z9") == refused(1, "the file has no order Z9")
-  })
 }
 
 test "a name can't put control characters in a report" with scenarios {
