@@ -68,3 +68,47 @@ test "compare prints nothing if it can't explain the old routine" with scenarios
       == refused(4, "no correction explains the old answer for order A1")
   })
 }
+
+test "direct comes first in a tie, and its line is sorted like any unpaid channel's"
+    with scenarios {
+  policy = "unpaid app 1d\nunpaid blog 1d\n"
+  rows = """
+    ann,2026-03-01T09:00:00Z,blog,,,
+    ann,2026-03-01T09:00:00Z,app,,,
+    ann,2026-03-01T09:00:00Z,direct,,,
+    bob,2026-03-01T09:00:00Z,search,Total,,
+    bob,2026-03-01T09:00:00Z,app,,,
+    bob,2026-03-01T09:30:00Z,email,newsletter,,
+    ann,2026-03-01T10:00:00Z,,,A1,100.00
+    bob,2026-03-01T10:00:00Z,,,B1,50.00
+    """
+  expected = """
+    2 orders, worth 150.00. The old routine accounts for 150.00.
+
+    Campaign       Old  Arithmetic  Double counting  Policy     New
+    "Total"      10.00           .                .  +15.00   25.00
+    newsletter   20.00           .                .   +5.00   25.00
+    (blog)       40.00           .                .       .   40.00
+    (direct)     40.00           .                .       .   40.00
+    (app)        40.00           .                .  -20.00   20.00
+    Total       150.00           .                .       .  150.00
+
+    Campaign    Two visits  Rounding  Duplicates  Reloads  Windows  Repeats  Direct
+    "Total"              .         .           .        .        .        .  +15.00
+    newsletter           .         .           .        .        .        .   +5.00
+    (blog)               .         .           .        .        .        .       .
+    (direct)             .         .           .        .        .        .       .
+    (app)                .         .           .        .        .        .  -20.00
+    Total                .         .           .        .        .        .       .
+
+    Correction  Cause            Orders changed  New rule
+    Two visits  Arithmetic                    0  two visits share all of a sale, and not 80%
+    Rounding    Arithmetic                    0  rounding neither loses nor invents a cent
+    Duplicates  Double counting               0  a record that was logged twice counts once
+    Reloads     Double counting               0  a reload is part of the visit before it
+    Windows     Policy                        0  a visit expires after its channel's window
+    Repeats     Policy                        0  a purchase uses up the visits before it
+    Direct      Policy                        1  unpaid visits give way to advertising
+    """
+  expect run_on("compare -", rows, policy) == printed(expected)
+}

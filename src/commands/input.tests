@@ -2,6 +2,22 @@
 import server/scenarios { run_command }
 import ./helpers { printed, refused, run_on, with_tool }
 
+test "columns may come in any order and case, and a row of joiners is blank" with scenarios {
+  file = """
+    Value,Order,note,Campaign,Channel,Time,Customer
+    ,,first,shoes,search,2026-03-01T14:30:00.250+05:30,ann
+    \u{200c},\u{200d}
+    12.5,A1,,,,2026-03-01T10:00:00Z,ann
+    """
+  expected = """
+    customer,order,visited,channel,campaign,credit
+    ann,A1,2026-03-01T09:00:00.25Z,search,shoes,12.50
+    """
+  with_tool(() => {
+    expect run_command("split -", input: file) == printed(expected)
+  })
+}
+
 test "an invisible character around a cell doesn't make another customer or campaign"
     with scenarios {
   rows = """
@@ -29,6 +45,11 @@ test "input that can't be used is refused, and nothing is printed" with scenario
     == refused(1, "line 2: the campaign is missing")
 }
 
+test "a direct arrival with a campaign is refused in words of its own" with scenarios {
+  expect run_on("split -", "ann,2026-03-01T09:00:00Z,direct,shoes,,\n")
+    == refused(1, "line 2: a direct arrival can't have a campaign")
+}
+
 test "a campaign that's just an invisible character is missing" with scenarios {
   rows = "ann,2026-03-01T10:00:00Z,,,A1,20.00\nann,2026-03-01T09:00:00Z,search,\u{200b},,\n"
   expect run_on("compare -", rows) == refused(1, "line 3: the campaign is missing")
@@ -45,6 +66,11 @@ test "a channel that the policy doesn't have is refused with those that it has" 
 test "a purchase in a leap second is refused, and not moved past a later visit" with scenarios {
   rows = "ann,2016-12-31T23:59:60.9Z,,,A,1\nann,2017-01-01T00:00:00.1Z,search,late,,\n"
   expect run_on("split -", rows)
+    == refused(1, "line 2: the time can't be finer than a nanosecond, or in a leap second")
+}
+
+test "a leap second with no fraction is refused too" with scenarios {
+  expect run_on("compare -", "ann,2016-12-31T23:59:60Z,,,A1,10.00\n")
     == refused(1, "line 2: the time can't be finer than a nanosecond, or in a leap second")
 }
 

@@ -3,7 +3,6 @@ import server/scenarios { run_command }
 import ./helpers { example, printed, run_on, with_tool }
 
 test "split prints the example's credits" with scenarios {
-  // The writer for spreadsheets quotes the rows that have parentheses.
   expected = """
     customer,order,visited,channel,campaign,credit
     ann,A1,2026-03-01T09:00:00Z,search,shoes,50.00
@@ -42,4 +41,47 @@ test "a visit that's a nanosecond after the purchase earns nothing" with scenari
   expect run_on("split -", rows) == printed(expected)
   expect run_on("compare -", rows).stdout
     .starts_with("1 order, worth 1.00. The old routine accounts for 1.00.")
+}
+
+test "orders at one moment share the same visits, and use them up for a later one" with scenarios {
+  rows = """
+    ann,2026-03-01T10:00:00Z,email,spring,,
+    ann,2026-03-01T10:00:00Z,search,spring,,
+    ann,2026-03-01T10:00:00Z,display,banners,,
+    ann,2026-03-01T10:00:00Z,,,A2,0.04
+    ann,2026-03-01T10:00:00Z,,,A1,100.01
+    ann,2026-03-01T11:00:00Z,,,A3,5.00
+    """
+  expected = """
+    customer,order,visited,channel,campaign,credit
+    ann,A1,2026-03-01T10:00:00Z,display,banners,40.01
+    ann,A1,2026-03-01T10:00:00Z,search,spring,20.00
+    ann,A1,2026-03-01T10:00:00Z,email,spring,40.00
+    ann,A2,2026-03-01T10:00:00Z,display,banners,0.02
+    ann,A2,2026-03-01T10:00:00Z,search,spring,0.01
+    ann,A2,2026-03-01T10:00:00Z,email,spring,0.01
+    "ann","A3","","","(unattributed)","5.00"
+    """
+  expect run_on("split -", rows) == printed(expected)
+}
+
+test "a row is all in quotes if a cell starts with punctuation or has a semicolon" with scenarios {
+  rows = """
+    ann,2026-03-01T09:00:00Z,search,=1+1,,
+    ann,2026-03-01T09:10:00Z,search,"spring, part 2",,
+    ann,2026-03-01T09:20:00Z,search,plain sale,,
+    ann,2026-03-01T09:30:00Z,search,shoes;+running,,
+    ann,2026-03-01T10:00:00Z,,,A1,100.00
+    bob,2026-03-01T09:00:00Z,direct,,,
+    bob,2026-03-01T10:00:00Z,,,B1,5
+    """
+  expected = """
+    customer,order,visited,channel,campaign,credit
+    "ann","A1","2026-03-01T09:00:00Z","search","'=1+1","40.00"
+    ann,A1,2026-03-01T09:10:00Z,search,"spring, part 2",10.00
+    ann,A1,2026-03-01T09:20:00Z,search,plain sale,10.00
+    "ann","A1","2026-03-01T09:30:00Z","search","shoes;'+running","40.00"
+    "bob","B1","2026-03-01T09:00:00Z","direct","(direct)","5.00"
+    """
+  expect run_on("split -", rows) == printed(expected)
 }
