@@ -4,7 +4,7 @@ import ./policies { defaults }
 
 const example: [u8] = embed "../examples/journeys.csv"
 
-fn example_order(id: Str) -> (Journey, Order) {
+pub fn example_order(id: Str) -> (Journey, Order) {
   for journey in journey_file.parse(example.utf8_lossy(), defaults) {
     if journey.orders.first_where(order => order.id == id) is some(order) {
       return (journey, order)
@@ -17,11 +17,6 @@ fn example_order(id: Str) -> (Journey, Order) {
 fn example_stages(id: Str) -> [Tally; stage_count] {
   (journey, order) = example_order(id)
   stages(journey, order, defaults)
-}
-
-fn example_fates(id: Str) -> List<Fate> {
-  (journey, order) = example_order(id)
-  fates(journey, order, defaults)
 }
 
 fn corrections_to(id: Str) -> List<Correction> {
@@ -82,13 +77,4 @@ test "the real old routine is explained for any value" (value: Amount, count: u8
   records =
     List.filled_by(count, at => Visit { time: order.time, campaign: "{at}", channel: :email })
   _ = stages(Journey.new("ann", records, [order]), order, defaults)
-}
-
-test "each record's fate names the first correction that removed it" {
-  expect example_fates("C1") == [:shares_sale, :removed_by(:duplicates), :shares_sale]
-  expect example_fates("D1")[2] == :removed_by(:reloads)
-  expect example_fates("E1") == [:removed_by(:windows), :shares_sale, :shares_sale]
-  expect example_fates("F2") == [:removed_by(:repeats)]
-  expect example_fates("G1") == [:shares_sale, :shares_sale, :removed_by(:direct)]
-  expect example_fates("H1") == [:shares_sale, :after_purchase]
 }

@@ -2,7 +2,8 @@
 import printf
 import unicode { Align }
 import ./comparison { Comparison, Line }
-import ./corrections { Cause, Correction, Fate }
+import ./corrections { Cause, Correction }
+import ./fates { Fate }
 import ./journeys { Journey, Order }
 import ./labels
 import ./money { Money }
@@ -45,7 +46,7 @@ pub fn one_order(journey: Journey, order: Order, policy: Policy) -> Text {
 fn records(journey: Journey, order: Order, policy: Policy) -> Text {
   var rows: List<List<Text>> = [["Visited", "Channel", "Campaign", "Under the new rules"]]
   rules = Correction.all.map(correction => correction.rule_under(policy))
-  for at, fate in corrections.fates(journey, order, policy) {
+  for at, fate in fates.of(journey, order, policy) {
     record = journey.records[at]
     rows.push(["{record.time}", record.channel.name(), record.campaign, describe(fate, rules)])
   }
