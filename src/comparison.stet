@@ -1,10 +1,11 @@
 // Adds up the stages of many orders, to say why each campaign's credit changed.
-import ./corrections { Cause, Correction, Tally, stage_count }
+import ./corrections { Cause, Correction, stage_count }
 import ./journeys { Journey, Order }
 import ./money { Money }
 import ./periods { Period }
 import ./policies { Policy }
 import ./shares { Earner }
+import ./tallies { Tally }
 
 // A credit at each stage.
 pub data Line { amounts: [Money; stage_count] = [0; stage_count] }
@@ -144,8 +145,8 @@ pub fn Comparison.of(all: [Journey], policy: Policy, period: Period) -> Comparis
 
 pub fn Comparison.add(edit self, journey: Journey, order: Order) {
   claim if succeeds {
-    last corrections.stages(journey, order, @policy) returned tallies
-      and identical(@added, old @added + [Added { journey, order, stages: tallies }])
+    last corrections.stages(journey, order, @policy) returned stages
+      and identical(@added, old @added + [Added { journey, order, stages }])
   }
 
   stages = corrections.stages(journey, order, @policy)

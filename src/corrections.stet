@@ -1,11 +1,13 @@
 // Goes from the old routine's answer for an order to the new one, a correction at a time.
 import ./attribution
-import ./merging
 import ./journeys { Journey, Order, Visit, is_in_order }
-import ./legacy { Legacy, Record }
-import ./money { Amount, Money }
+import ./legacy { Legacy }
+import ./merging
+import ./money { Amount }
+import ./old_routine
 import ./policies { Policy, standard_shares }
 import ./shares { Credit, Earner }
+import ./tallies { Tally }
 
 pub table Cause   | title: Str {
   arithmetic      | "Arithmetic"
@@ -39,101 +41,11 @@ pub fn Correction.rule_under(self, policy: Policy) -> Str {
   }
 }
 
-pub type Tally = Map<Earner, Money>
-
 // Stage 0 is the old routine's answer, and each later stage has one more correction.
 pub const stage_count = Correction.all.size + 1
 
-// The old routine did something that none of the corrections accounts for.
-pub data Unexplained { order: Text }
-
-pub fn tally(credits: [Credit]) -> Tally {
-  claim result.values().sum(amount => amount.units) == credits.sum(credit => credit.amount.units)
-  claim every earner: Earner {
-    (result.get(earner) else 0).units
-      == credits.sum(credit => if credit.earner() == earner { credit.amount.units } else { 0 })
-  }
-
-  var totals = Tally()
-  for credit in credits { totals.get_or_insert(credit.earner(), 0) += credit.amount }
-  totals
-}
-
 fn split(value: Amount, visits: [Visit]) -> Tally {
-  tally(shares.split(value, visits, standard_shares))
-}
-
-// What the old routine's answer gives the earner who goes by this name, or else nobody.
-spec fn old_credit(campaign: Text?, answer: Map<Text, Money>, value: Amount) -> Money? {
-  if campaign is some(name) { return answer.get(name) }
-  if answer.is_empty() { Money(value) } else { none }
-}
-
-fn old_campaign(record: Visit) -> Text {
-  legacy.campaign_for(Earner.of(record.channel, record.campaign))
-    else panic("a visit has an earner")
-}
-
-// The old routine sorts by time and then by this name, so it never reverses two records. The
-// journey file gives a campaign to just the advertising visits.
-pub proof fn old_routine_keeps_the_order(a: Visit, b: Visit) {
-  require a.campaign.is_empty() == a.channel.is_unpaid()
-  require b.campaign.is_empty() == b.channel.is_unpaid()
-  claim if a.time == b.time and a.is_before(b) { old_campaign(a) <= old_campaign(b) }
-}
-
-// The old routine gets all of the customer's records, and picks from them by itself. It says
-// nothing of a sale that has no visit, which is shown as unattributed.
-fn ask_old_routine(journey: Journey, order: Order) -> Tally {
-  claim if succeeds {
-    last Legacy.split_sale returned given and every earner: Earner {
-      if legacy.campaign_for(earner) returns campaign {
-        result.get(earner) == old_credit(campaign, given, order.value)
-      }
-    }
-  }
-
-  records = journey.records.map(record => Record {
-    time: record.time.to_parts(),
-    campaign: old_campaign(record),
-  })
-
-  answer = Legacy.split_sale(records, order.time.to_parts(), order.value)
-  if answer.is_empty() {
-    return Map.of_pairs([(Earner.unattributed, Money(order.value))])
-  }
-
-  var totals = Tally()
-  for campaign, amount in answer {
-    invariant every earner: Earner {
-      totals.get(earner)
-        == if legacy.campaign_for(earner) is some(name) and not _rest.has(name) {
-          answer.get(name)
-        } else {
-          none
-        }
-    }
-
-    earner = legacy.earner_for(campaign) else fail Unexplained { order: order.id }
-    totals[earner] = amount
-  }
-
-  totals
-}
-
-// Whether the old answer is what its known faults would give: the new split of the same records,
-// less a fifth if there are two, give or take a cent for each. Without this test, any other
-// difference would be reported as rounding.
-fn is_explained(old_answer: Tally, value: Amount, logged: [Visit]) -> Bool {
-  paid_out = if logged.size == 2 { value - value.div(5, :half_up) } else { Money(value) }
-  expected = shares.split(paid_out, logged, standard_shares)
-  var slack = Tally()
-  for credit in expected { slack.get_or_insert(credit.earner(), 0) += 0.01 }
-  old_answer.size == slack.size
-    and tally(expected).all(
-      (earner, amount) => old_answer.get(earner) is some(paid)
-        and amount - slack[earner] <= paid <= amount + slack[earner]
-    )
+  tallies.of(shares.split(value, visits, standard_shares))
 }
 
 // An order's credits if the corrections stopped at this one, with exact arithmetic. After the last,
@@ -200,7 +112,7 @@ spec fn counts_nothing_twice(records: [Visit], policy: Policy) -> Bool {
 // Returns who is credited with the order at each stage.
 pub fn stages(journey: Journey, order: Order, policy: Policy) -> [Tally; stage_count] {
   claim if succeeds {
-    result[stage_count - 1] == tally(attribution.credits(journey, order, policy))
+    result[stage_count - 1] == tallies.of(attribution.credits(journey, order, policy))
   }
 
   claim if succeeds {
@@ -222,7 +134,7 @@ pub fn stages(journey: Journey, order: Order, policy: Policy) -> [Tally; stage_c
   claim if succeeds {
     last Legacy.split_sale returned answer and every earner: Earner {
       if legacy.campaign_for(earner) returns campaign {
-        result[0].get(earner) == old_credit(campaign, answer, order.value)
+        result[0].get(earner) == old_routine.old_credit(campaign, answer, order.value)
       }
     }
   }
@@ -238,7 +150,7 @@ pub fn stages(journey: Journey, order: Order, policy: Policy) -> [Tally; stage_c
 
   claim if succeeds {
     every stage in 2..stage_count {
-      result[stage] == tally(credits_after(Correction.all[stage - 1], journey, order, policy))
+      result[stage] == tallies.of(credits_after(Correction.all[stage - 1], journey, order, policy))
     }
   }
 
@@ -274,11 +186,7 @@ pub fn stages(journey: Journey, order: Order, policy: Policy) -> [Tally; stage_c
     same_members_sorted(visits.distinct, visits.merged, (a, b) => a.is_before(b))
   }
 
-  old_answer = ask_old_routine(journey, order)
-  if not is_explained(old_answer, order.value, visits.logged) {
-    fail Unexplained { order: order.id }
-  }
-
+  old_answer = old_routine.checked_answer(journey, order, visits.logged)
   exact = split(order.value, visits.logged)
   [
     old_answer,
@@ -289,6 +197,6 @@ pub fn stages(journey: Journey, order: Order, policy: Policy) -> [Tally; stage_c
     split(order.value, visits.recent),
     split(order.value, visits.unspent),
     split(order.value, visits.remaining),
-    tally(shares.split(order.value, visits.remaining, policy.shares)),
+    tallies.of(shares.split(order.value, visits.remaining, policy.shares)),
   ]
 }

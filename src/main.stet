@@ -4,11 +4,11 @@ import io
 import system
 import time { Date, Timestamp }
 import ./comparison { Comparison }
-import ./corrections { Unexplained }
 import ./credit_sheet
 import ./invent
 import ./journey_file
 import ./journeys { Journey }
+import ./old_routine { Unexplained }
 import ./periods { Period }
 import ./policies { Policy }
 import ./policy_file
