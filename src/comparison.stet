@@ -1,5 +1,8 @@
 // Adds up the stages of many orders, to say why each campaign's credit changed.
-import ./corrections { Cause, Correction, stage_count }
+import ./corrections {
+  Cause, Correction, Stage, is_exact_after, new_stage, old_stage, stage_after, stage_before,
+  stage_count,
+}
 import ./journeys { Journey, Order }
 import ./money { Money }
 import ./periods { Period }
@@ -10,21 +13,21 @@ import ./tallies { Tally }
 // A credit at each stage.
 pub data Line { amounts: [Money; stage_count] = [0; stage_count] }
 
-pub fn Line.old_credit(self) -> Money { @amounts[0] }
-pub fn Line.new_credit(self) -> Money { @amounts[stage_count - 1] }
+pub fn Line.old_credit(self) -> Money { @amounts[old_stage] }
+pub fn Line.new_credit(self) -> Money { @amounts[new_stage] }
 
 pub fn Line.change(self, correction: Correction) -> Money {
-  @amounts[Int(correction) + 1] - @amounts[Int(correction)]
+  @amounts[stage_after(correction)] - @amounts[stage_before(correction)]
 }
 
 pub fn Line.change_from(self, cause: Cause) -> Money {
   // Double counting is all of the change from the logged records to the merged visits, and no more.
-  spec logged = @amounts[Int(Correction.rounding) + 1].units
-  spec merged = @amounts[Int(Correction.reloads) + 1].units
+  spec logged = @amounts[stage_after(:rounding)].units
+  spec merged = @amounts[stage_after(:reloads)].units
   claim result.units == match cause {
-    :arithmetic => logged - @amounts[0].units
+    :arithmetic => logged - @amounts[old_stage].units
     :double_counting => merged - logged
-    :policy => @amounts[stage_count - 1].units - merged
+    :policy => @amounts[new_stage].units - merged
   }
 
   var total: Money = 0
@@ -64,12 +67,17 @@ pub spec fn column_total(lines: Map<Earner, Line>, stage: Int) -> Int {
 // An order that a comparison has added up. Only proofs keep these.
 spec data Added { journey: Journey, order: Order, stages: [Tally; stage_count] }
 
+// Whether a correction changes what anyone gets from the order that has these stages.
+spec fn is_changed_by(correction: Correction, stages: [Tally; stage_count]) -> Bool {
+  not pays_the_same(stages[stage_before(correction)], stages[stage_after(correction)])
+}
+
 pub type Comparison {
   pub readonly policy: Policy,
   pub readonly lines: Map<Earner, Line> = Map(),
   pub readonly order_count: Int = 0,
   pub readonly sales: Money = 0,
-  changed_counts: [Int; stage_count - 1] = [0; stage_count - 1],
+  changed_counts: [Int; Correction.all.size] = [0; Correction.all.size],
   added: ProofOnly<List<Added>> = proof_only([]),
 }
   claim @order_count == @added.size
@@ -85,26 +93,25 @@ pub type Comparison {
 
   // From Rounding on, that's what the rules give, so a line's New is what `split` gives it.
   claim every earner: Earner {
-    every stage in 2..stage_count {
-      cents_on(@lines, earner, stage) == @added.sum(
-        each => corrections.cents_after(
-          Correction.all[stage - 1],
-          earner,
-          each.journey,
-          each.order,
-          @policy,
+    every correction: Correction {
+      if is_exact_after(correction) {
+        cents_on(@lines, earner, stage_after(correction)) == @added.sum(
+          each => corrections.cents_after(correction, earner, each.journey, each.order, @policy)
         )
-      )
+      }
     }
   }
 
   // Once the arithmetic is mended, the corrections only move money between lines.
-  claim every stage in 2..stage_count { column_total(@lines, stage) == @sales.units }
+  claim every correction: Correction {
+    if is_exact_after(correction) {
+      column_total(@lines, stage_after(correction)) == @sales.units
+    }
+  }
 
   // An order counts as changed exactly if someone's credit differs.
-  claim every step in 0..stage_count - 1 {
-    @changed_counts[step]
-      == @added.count(each => not pays_the_same(each.stages[step], each.stages[step + 1]))
+  claim every correction: Correction {
+    @changed_counts[Int(correction)] == @added.count(each => is_changed_by(correction, each.stages))
   }
 
 pub fn Comparison.new(policy: Policy) -> Comparison { Comparison { policy } }
@@ -168,14 +175,16 @@ pub fn Comparison.add(edit self, journey: Journey, order: Order) {
     add_tally(edit @lines, stage, tally)
   }
 
-  for step in 0..stage_count - 1 {
-    invariant every at, count in @changed_counts {
-      count
-        == (old @changed_counts)[at]
-          + if at >= step or pays_the_same(stages[at], stages[at + 1]) { 0 } else { 1 }
+  for done, correction in Correction.all {
+    invariant every other: Correction {
+      @changed_counts[Int(other)]
+        == (old @changed_counts)[Int(other)]
+          + if Int(other) < done and is_changed_by(other, stages) { 1 } else { 0 }
     }
 
-    if is_changed(stages[step], stages[step + 1]) { @changed_counts[step] += 1 }
+    if is_changed(stages[stage_before(correction)], stages[stage_after(correction)]) {
+      @changed_counts[Int(correction)] += 1
+    }
   }
 
   @order_count += 1
@@ -183,8 +192,7 @@ pub fn Comparison.add(edit self, journey: Journey, order: Order) {
   @added = proof_only(@added + [Added { journey, order, stages }])
 }
 
-fn add_tally(edit lines: Map<Earner, Line>, stage: Size, tally: Tally) {
-  require stage < stage_count
+fn add_tally(edit lines: Map<Earner, Line>, stage: Stage, tally: Tally) {
   claim every earner: Earner {
     every other in 0..stage_count {
       cents_on(lines, earner, other)
@@ -253,16 +261,21 @@ fn paid(take tally: Tally) -> Tally {
 }
 
 // No correction is shown with another's change, as a reload's might be under Duplicates.
-pub proof fn changes_are_not_mixed_up(comparison: Comparison, earner: Earner, step: Size) {
-  require comparison.lines.has(earner), step < Correction.all.size
-  claim comparison.lines[earner].change(Correction.all[step]).units
-    == comparison.added.sum(each => (each.stages[step + 1].get(earner) else 0).units)
-      - comparison.added.sum(each => (each.stages[step].get(earner) else 0).units)
+pub proof fn changes_are_not_mixed_up(
+  comparison: Comparison,
+  earner: Earner,
+  correction: Correction,
+) {
+  require comparison.lines.has(earner)
+  claim comparison.lines[earner].change(correction).units
+    == comparison.added.sum(each => (each.stages[stage_after(correction)].get(earner) else 0).units)
+      - comparison.added.sum(
+        each => (each.stages[stage_before(correction)].get(earner) else 0).units
+      )
 }
 
 pub fn Comparison.orders_changed_by(self, correction: Correction) -> Int {
-  spec step = Int(correction)
-  claim result == @added.count(each => not pays_the_same(each.stages[step], each.stages[step + 1]))
+  claim result == @added.count(each => is_changed_by(correction, each.stages))
 
   @changed_counts[Int(correction)]
 }

@@ -41,8 +41,28 @@ pub fn Correction.rule_under(self, policy: Policy) -> Str {
   }
 }
 
-// Stage 0 is the old routine's answer, and each later stage has one more correction.
+// A stage is a point on the way from the old routine's answer to the new one. Each correction leads
+// from one stage to the next.
 pub const stage_count = Correction.all.size + 1
+
+pub type Stage = Int where 0 <= it < stage_count
+
+pub const old_stage: Stage = 0
+pub const new_stage: Stage = stage_count - 1
+
+pub fn stage_before(correction: Correction) -> Stage { Int(correction) }
+pub fn stage_after(correction: Correction) -> Stage { Int(correction) + 1 }
+
+// The code and its claims both go by these names, so this ties them to the table's order.
+claim stage_before(:two_visits) == old_stage and stage_after(:shares) == new_stage
+
+claim every place, correction in Correction.all {
+  stage_before(correction) == place and stage_after(correction) == place + 1
+}
+
+// The arithmetic is exact from Rounding on. After Two visits, most orders still have the old
+// routine's answer.
+pub spec fn is_exact_after(correction: Correction) -> Bool { correction != :two_visits }
 
 fn split(value: Amount, visits: [Visit]) -> Tally {
   tallies.of(shares.split(value, visits, standard_shares))
@@ -112,12 +132,14 @@ spec fn counts_nothing_twice(records: [Visit], policy: Policy) -> Bool {
 // Returns who is credited with the order at each stage.
 pub fn stages(journey: Journey, order: Order, policy: Policy) -> [Tally; stage_count] {
   claim if succeeds {
-    result[stage_count - 1] == tallies.of(attribution.credits(journey, order, policy))
+    result[new_stage] == tallies.of(attribution.credits(journey, order, policy))
   }
 
   claim if succeeds {
-    every stage in 2..stage_count {
-      result[stage].values().sum(amount => amount.units) == order.value.units
+    every correction: Correction {
+      if is_exact_after(correction) {
+        result[stage_after(correction)].values().sum(amount => amount.units) == order.value.units
+      }
     }
   }
 
@@ -134,31 +156,36 @@ pub fn stages(journey: Journey, order: Order, policy: Policy) -> [Tally; stage_c
   claim if succeeds {
     last Legacy.split_sale returned answer and every earner: Earner {
       if legacy.campaign_for(earner) returns campaign {
-        result[0].get(earner) == old_routine.old_credit(campaign, answer, order.value)
+        result[old_stage].get(earner) == old_routine.old_credit(campaign, answer, order.value)
       }
     }
   }
 
   claim if succeeds {
-    result[1]
+    result[stage_after(:two_visits)]
       == if attribution.shortlist(journey, order, policy).logged.size == 2 {
-        result[2]
+        result[stage_after(:rounding)]
       } else {
-        result[0]
+        result[old_stage]
       }
   }
 
   claim if succeeds {
-    every stage in 2..stage_count {
-      result[stage] == tallies.of(credits_after(Correction.all[stage - 1], journey, order, policy))
+    every correction: Correction {
+      if is_exact_after(correction) {
+        result[stage_after(correction)]
+          == tallies.of(credits_after(correction, journey, order, policy))
+      }
     }
   }
 
   claim if succeeds {
     every earner: Earner {
-      every stage in 2..stage_count {
-        (result[stage].get(earner) else 0).units
-          == cents_after(Correction.all[stage - 1], earner, journey, order, policy)
+      every correction: Correction {
+        if is_exact_after(correction) {
+          (result[stage_after(correction)].get(earner) else 0).units
+            == cents_after(correction, earner, journey, order, policy)
+        }
       }
     }
   }
@@ -166,14 +193,16 @@ pub fn stages(journey: Journey, order: Order, policy: Policy) -> [Tally; stage_c
   // A correction that a report leaves out has changed nothing.
   claim if succeeds {
     every correction: Correction {
-      listed(policy).has(correction) or result[Int(correction) + 1] == result[Int(correction)]
+      listed(policy).has(correction)
+        or result[stage_after(correction)] == result[stage_before(correction)]
     }
   }
 
   // The old routine is never blamed for double counting that didn't happen.
   claim if succeeds and counts_nothing_twice(journey.records, policy) {
     every correction: Correction {
-      correction.cause != :double_counting or result[Int(correction) + 1] == result[Int(correction)]
+      correction.cause != :double_counting
+        or result[stage_after(correction)] == result[stage_before(correction)]
     }
   }
 
@@ -190,13 +219,13 @@ pub fn stages(journey: Journey, order: Order, policy: Policy) -> [Tally; stage_c
   exact = split(order.value, visits.logged)
   [
     old_answer,
-    if visits.logged.size == 2 { exact } else { old_answer },
-    exact,
-    split(order.value, visits.distinct),
-    split(order.value, visits.merged),
-    split(order.value, visits.recent),
-    split(order.value, visits.unspent),
-    split(order.value, visits.remaining),
-    tallies.of(shares.split(order.value, visits.remaining, policy.shares)),
+    if visits.logged.size == 2 { exact } else { old_answer },                // After Two visits
+    exact,                                                                   // After Rounding
+    split(order.value, visits.distinct),                                     // After Duplicates
+    split(order.value, visits.merged),                                       // After Reloads
+    split(order.value, visits.recent),                                       // After Windows
+    split(order.value, visits.unspent),                                      // After Repeats
+    split(order.value, visits.remaining),                                    // After Direct
+    tallies.of(shares.split(order.value, visits.remaining, policy.shares)),  // After Shares
   ]
 }

@@ -21,7 +21,7 @@ pub fn example_stages(id: Str) -> [Tally; stage_count] {
 
 fn corrections_to(id: Str) -> List<Correction> {
   all = example_stages(id)
-  Correction.all.filter(correction => all[Int(correction)] != all[Int(correction) + 1])
+  Correction.all.filter(correction => all[stage_before(correction)] != all[stage_after(correction)])
 }
 
 test "each of the example's orders is changed by the corrections that it was written for" {
