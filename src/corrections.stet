@@ -131,18 +131,8 @@ spec fn counts_nothing_twice(records: [Visit], policy: Policy) -> Bool {
 
 // Returns who is credited with the order at each stage.
 pub fn stages(journey: Journey, order: Order, policy: Policy) -> [Tally; stage_count] {
-  claim if succeeds {
-    result[new_stage] == tallies.of(attribution.credits(journey, order, policy))
-  }
-
-  claim if succeeds {
-    every correction: Correction {
-      if is_exact_after(correction) {
-        result[stage_after(correction)].values().sum(amount => amount.units) == order.value.units
-      }
-    }
-  }
-
+  // The old routine is asked about this order and all of the customer's records, under any
+  // policy.
   claim before Legacy.split_sale(asked, purchased, value) {
     purchased == order.time.to_parts()
       and value == order.value
@@ -153,6 +143,7 @@ pub fn stages(journey: Journey, order: Order, policy: Policy) -> [Tally; stage_c
       }
   }
 
+  // Old is just what it answered.
   claim if succeeds {
     last Legacy.split_sale returned answer and every earner: Earner {
       if legacy.campaign_for(earner) returns campaign {
@@ -161,6 +152,7 @@ pub fn stages(journey: Journey, order: Order, policy: Policy) -> [Tally; stage_c
     }
   }
 
+  // Two visits mends only an order that has exactly two records up to the purchase.
   claim if succeeds {
     result[stage_after(:two_visits)]
       == if attribution.shortlist(journey, order, policy).logged.size == 2 {
@@ -170,6 +162,7 @@ pub fn stages(journey: Journey, order: Order, policy: Policy) -> [Tally; stage_c
       }
   }
 
+  // From Rounding on, each stage is what the rules so far give. So the last is what `split` prints.
   claim if succeeds {
     every correction: Correction {
       if is_exact_after(correction) {
@@ -179,6 +172,7 @@ pub fn stages(journey: Journey, order: Order, policy: Policy) -> [Tally; stage_c
     }
   }
 
+  // The same, for one earner and in cents, which is the form that a Comparison adds up.
   claim if succeeds {
     every earner: Earner {
       every correction: Correction {
@@ -186,6 +180,15 @@ pub fn stages(journey: Journey, order: Order, policy: Policy) -> [Tally; stage_c
           (result[stage_after(correction)].get(earner) else 0).units
             == cents_after(correction, earner, journey, order, policy)
         }
+      }
+    }
+  }
+
+  // From Rounding on, no cent is lost or invented.
+  claim if succeeds {
+    every correction: Correction {
+      if is_exact_after(correction) {
+        result[stage_after(correction)].values().sum(amount => amount.units) == order.value.units
       }
     }
   }
