@@ -17,7 +17,7 @@ pub data Shortlist {
 }
 
 // Orders that are placed at the same moment don't count as earlier than each other.
-fn previous_purchase(journey: Journey, purchased: Timestamp) -> Timestamp? {
+pub fn previous_purchase(journey: Journey, purchased: Timestamp) -> Timestamp? {
   claim if result is some(time) {
     time < purchased and journey.orders.any(order => order.time == time and order.value > 0)
   }
@@ -29,7 +29,7 @@ fn previous_purchase(journey: Journey, purchased: Timestamp) -> Timestamp? {
   journey.purchases[..journey.purchases.partition_point(time => time < purchased)].last()
 }
 
-fn preferring_advertising(visits: [Visit]) -> List<Visit> {
+pub fn preferring_advertising(visits: [Visit]) -> List<Visit> {
   claim result.is_empty() == visits.is_empty()
   claim if is_in_order(visits) { is_in_order(result) }
   claim every visit: Visit {
@@ -118,89 +118,6 @@ fn apply_rules(
   unspent = recent.filter(visit => previous is not some(time) or visit.time > time)
   remaining = preferring_advertising(unspent)
   Shortlist { logged, distinct, merged, recent, unspent, remaining }
-}
-
-// A customer's visits, which are the same whichever order is being split, and the longest window
-// that any of them has.
-pub data Merged { visits: List<Visit>, longest_window: Duration }
-
-pub spec fn is_merged(merged: Merged, journey: Journey, policy: Policy) -> Bool {
-  is_in_order(merged.visits)
-    and every visit: Visit {
-      merged.visits.has(visit)
-        == (journey.records.has(visit)
-          and not merging.is_reload(visit, journey.records, policy.reload_gap))
-    }
-    and every visit in merged.visits {
-      policy.windows.get(visit.channel) is not some(window) or window <= merged.longest_window
-    }
-}
-
-pub fn merged_visits(journey: Journey, policy: Policy) -> Merged {
-  claim is_merged(result, journey, policy)
-
-  visits = merging.without_reloads(merging.without_duplicates(journey.records), policy.reload_gap)
-  var longest_window = 0s
-  for visit in visits {
-    if policy.windows.get(visit.channel) is some(window) {
-      longest_window = max(longest_window, window)
-    }
-  }
-
-  Merged { visits, longest_window }
-}
-
-// Leaves out the visits that are too old for any window. After a run of free orders, that may be
-// nearly all of those since the previous purchase.
-fn visits_within(window: Duration, visits: [Visit], purchased: Timestamp) -> [Visit] {
-  proved require is_in_order(visits)
-  claim is_in_order(result)
-  claim every visit: Visit {
-    result.has(visit) == (visits.has(visit) and is_within(window, visit.time, purchased))
-  }
-
-  visits[visits.partition_point(visit => not is_within(window, visit.time, purchased))..]
-}
-
-fn visits_between(visits: [Visit], previous: Timestamp?, purchased: Timestamp) -> [Visit] {
-  proved require is_in_order(visits)
-  claim is_in_order(result)
-  claim every visit: Visit {
-    result.has(visit)
-      == (visits.has(visit)
-        and visit.time <= purchased
-        and (previous is not some(time) or visit.time > time))
-  }
-
-  earlier = visits[..visits.partition_point(visit => visit.time <= purchased)]
-  earlier[earlier.partition_point(visit => previous is some(time) and visit.time <= time)..]
-}
-
-// Gives the same answer as `credits`, without going through the customer's whole history for each
-// order, however long the reload gap is.
-pub fn credits_among(
-  merged: Merged,
-  journey: Journey,
-  order: Order,
-  policy: Policy,
-) -> List<Credit> {
-  proved require is_merged(merged, journey, policy)
-  claim result == credits(journey, order, policy)
-
-  previous = previous_purchase(journey, order.time)
-  recent = visits_within(merged.longest_window, merged.visits, order.time)
-  unspent = visits_between(recent, previous, order.time)
-    .filter(visit => policy.is_in_window(visit, order.time))
-
-  prove if shortlist(journey, order, policy) returns listed { unspent == listed.unspent } by {
-    same_members_sorted(
-      unspent,
-      shortlist(journey, order, policy).unspent,
-      (a, b) => a.is_before(b),
-    )
-  }
-
-  shares.split(order.value, preferring_advertising(unspent), policy.shares)
 }
 
 // The rules again, for one record and with no lists. Each adds one rule to the one above it.

@@ -1,7 +1,7 @@
 // The new credits as CSV, with a row for each visit that shares an order.
 import csv
-import ./attribution
 import ./journeys { Journey }
+import ./lookback { Lookback, credits_among }
 import ./periods { Period }
 import ./policies { Policy }
 
@@ -10,9 +10,9 @@ pub fn write<E>(all: [Journey], policy: Policy, period: Period, add: fn([u8]) fa
   sheet.write_row(["customer", "order", "visited", "channel", "campaign", "credit"])
   add(sheet.take_text())
   for journey in all {
-    merged = attribution.merged_visits(journey, policy)
+    lookback = Lookback.of(journey, policy)
     for order in period.orders_of(journey) {
-      for credit in attribution.credits_among(merged, journey, order, policy) {
+      for credit in credits_among(lookback, journey, order, policy) {
         visited = credit.visit.map(visit => "{visit.time}") else ""
         channel = credit.visit?.channel.name() else ""
         campaign = credit.earner().label()
