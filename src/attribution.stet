@@ -12,12 +12,13 @@ pub data Shortlist {
   distinct: List<Visit>,   // Without duplicate records.
   merged: List<Visit>,     // Without reloads.
   recent: List<Visit>,     // Without visits that are outside their windows.
-  unspent: List<Visit>,    // Without visits that came before an earlier purchase.
+  unspent: List<Visit>,    // Without visits that an earlier order used up.
   remaining: List<Visit>,  // Without unpaid visits, unless there's nothing else.
 }
 
-// Orders that are placed at the same moment don't count as earlier than each other.
-pub fn previous_purchase(journey: Journey, purchased: Timestamp) -> Timestamp? {
+// The time of the latest earlier order that used up visits. Orders that are placed at the same
+// moment don't count as earlier than each other.
+pub fn previous_cutoff(journey: Journey, purchased: Timestamp) -> Timestamp? {
   claim if result is some(time) {
     time < purchased and journey.orders.any(order => order.time == time and order.value > 0)
   }
@@ -26,7 +27,7 @@ pub fn previous_purchase(journey: Journey, purchased: Timestamp) -> Timestamp? {
     if order.time < purchased and order.value > 0 { result is some(time) and order.time <= time }
   }
 
-  journey.purchases[..journey.purchases.partition_point(time => time < purchased)].last()
+  journey.cutoffs[..journey.cutoffs.partition_point(time => time < purchased)].last()
 }
 
 pub fn preferring_advertising(visits: [Visit]) -> List<Visit> {
@@ -74,8 +75,8 @@ pub fn shortlist(journey: Journey, order: Order, policy: Policy) -> Shortlist {
   claim is_in_order(result.distinct) and is_in_order(result.merged) and is_in_order(result.recent)
   claim is_in_order(result.unspent) and is_in_order(result.remaining)
 
-  previous = previous_purchase(journey, order.time)
-  visits = apply_rules(journey.records, previous, order.time, policy)
+  cutoff = previous_cutoff(journey, order.time)
+  visits = apply_rules(journey.records, cutoff, order.time, policy)
   prove every visit: Visit {
     visits.unspent.has(visit) == qualifies(visit, journey, order, policy)
   }
@@ -89,7 +90,7 @@ pub fn shortlist(journey: Journey, order: Order, policy: Policy) -> Shortlist {
 
 fn apply_rules(
   records: [Visit],
-  previous: Timestamp?,
+  cutoff: Timestamp?,
   purchased: Timestamp,
   policy: Policy,
 ) -> Shortlist {
@@ -105,7 +106,7 @@ fn apply_rules(
     result.unspent.has(visit)
       == (result.merged.has(visit)
         and policy.is_in_window(visit, purchased)
-        and (previous is not some(time) or visit.time > time))
+        and (cutoff is not some(time) or visit.time > time))
   }
 
   claim result.remaining == preferring_advertising(result.unspent)
@@ -115,7 +116,7 @@ fn apply_rules(
   distinct = merging.without_duplicates(logged)
   merged = merging.without_reloads(distinct, policy.reload_gap)
   recent = merged.filter(visit => policy.is_in_window(visit, purchased))
-  unspent = recent.filter(visit => previous is not some(time) or visit.time > time)
+  unspent = recent.filter(visit => cutoff is not some(time) or visit.time > time)
   remaining = preferring_advertising(unspent)
   Shortlist { logged, distinct, merged, recent, unspent, remaining }
 }

@@ -71,12 +71,12 @@ pub type Journey {
   pub readonly customer: Text,
   pub readonly records: List<Visit>,
   pub readonly orders: List<Order>,
-  // The times of the orders that use up visits, which a free one doesn't.
-  pub readonly purchases: List<Timestamp>,
+  // The times of the orders of 0.01 or more. Any order is a purchase, but only these use up visits.
+  pub readonly cutoffs: List<Timestamp>,
 }
-  claim @records.sorted((a, b) => a.is_before(b)) and @orders.is_sorted() and @purchases.is_sorted()
+  claim @records.sorted((a, b) => a.is_before(b)) and @orders.is_sorted() and @cutoffs.is_sorted()
   claim every time: Timestamp {
-    @purchases.has(time) == @orders.any(order => order.time == time and order.value > 0)
+    @cutoffs.has(time) == @orders.any(order => order.time == time and order.value > 0)
   }
 
 pub fn Journey.new(customer: Str, take records: List<Visit>, orders: [Order]) -> Journey {
@@ -84,6 +84,6 @@ pub fn Journey.new(customer: Str, take records: List<Visit>, orders: [Order]) ->
 
   records.sort_with((a, b) => a.is_before(b))
   sorted = orders.sorted()
-  purchases = sorted.filter(order => order.value > 0).map(order => order.time)
-  Journey { customer, records, orders: sorted, purchases }
+  cutoffs = sorted.filter(order => order.value > 0).map(order => order.time)
+  Journey { customer, records, orders: sorted, cutoffs }
 }

@@ -1,7 +1,7 @@
 // The fast way to an order's credits, which `split` takes. It's proved to give the same answer as
 // `attribution.credits`, which has the rules.
 import time { Timestamp }
-import ./attribution { preferring_advertising, previous_purchase, shortlist }
+import ./attribution { preferring_advertising, previous_cutoff, shortlist }
 import ./journeys { Journey, Order, Visit, is_in_order, is_within }
 import ./merging
 import ./policies { Policy }
@@ -38,7 +38,7 @@ pub fn Lookback.of(journey: Journey, policy: Policy) -> Lookback {
 }
 
 // Leaves out the visits that are too old for any window. After a run of free orders, that may be
-// nearly all of those since the previous purchase.
+// nearly all of those since the cutoff.
 fn without_too_old(visits: [Visit], window: Duration, purchased: Timestamp) -> [Visit] {
   proved require is_in_order(visits)
   claim is_in_order(result)
@@ -49,19 +49,19 @@ fn without_too_old(visits: [Visit], window: Duration, purchased: Timestamp) -> [
   visits[visits.partition_point(visit => not is_within(window, visit.time, purchased))..]
 }
 
-// Keeps the visits that came after `previous`, up to the purchase itself.
-fn since_previous(visits: [Visit], previous: Timestamp?, purchased: Timestamp) -> [Visit] {
+// Keeps the visits that came after the cutoff, up to the purchase itself.
+fn since_cutoff(visits: [Visit], cutoff: Timestamp?, purchased: Timestamp) -> [Visit] {
   proved require is_in_order(visits)
   claim is_in_order(result)
   claim every visit: Visit {
     result.has(visit)
       == (visits.has(visit)
         and visit.time <= purchased
-        and (previous is not some(time) or visit.time > time))
+        and (cutoff is not some(time) or visit.time > time))
   }
 
   earlier = visits[..visits.partition_point(visit => visit.time <= purchased)]
-  earlier[earlier.partition_point(visit => previous is some(time) and visit.time <= time)..]
+  earlier[earlier.partition_point(visit => cutoff is some(time) and visit.time <= time)..]
 }
 
 // This doesn't go through the customer's whole history for each order, however long the reload gap
@@ -75,10 +75,10 @@ pub fn credits_among(
   proved require is_lookback_of(lookback, journey, policy)
   claim result == attribution.credits(journey, order, policy)
 
-  previous = previous_purchase(journey, order.time)
+  cutoff = previous_cutoff(journey, order.time)
   recent = without_too_old(lookback.visits, lookback.longest_window, order.time)
-  unspent = since_previous(recent, previous, order.time)
-    .filter(visit => policy.is_in_window(visit, order.time))
+  unspent =
+    since_cutoff(recent, cutoff, order.time).filter(visit => policy.is_in_window(visit, order.time))
 
   prove if shortlist(journey, order, policy) returns listed { unspent == listed.unspent } by {
     same_members_sorted(

@@ -6,7 +6,7 @@ import ./journeys { Journey, Order }
 pub data Period { from: Timestamp? = none, before: Timestamp? = none }
 
 // A period picks the orders to report, and the rules still need the whole journey: an earlier visit
-// can earn, and an earlier purchase uses visits up.
+// can earn, and an earlier order can use visits up.
 pub fn Period.orders_of(self, journey: Journey) -> List<Order> {
   claim every order: Order {
     spec is_early = @from is some(start) and order.time < start
