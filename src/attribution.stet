@@ -202,6 +202,25 @@ pub fn credits(journey: Journey, order: Order, policy: Policy) -> List<Credit> {
   shares.split(order.value, shortlist(journey, order, policy).remaining, policy.shares)
 }
 
+// An order's credits depend on a journey only through which of its visits qualify.
+proof fn same_visits_give_same_credits(a: Journey, b: Journey, order: Order, policy: Policy) {
+  require every visit: Visit {
+    qualifies(visit, a, order, policy) == qualifies(visit, b, order, policy)
+  }
+
+  claim credits(a, order, policy) == credits(b, order, policy)
+
+  prove every visit: Visit {
+    remains(visit, a, order, policy) == remains(visit, b, order, policy)
+  }
+
+  same_members_sorted(
+    shortlist(a, order, policy).remaining,
+    shortlist(b, order, policy).remaining,
+    (x, y) => x.is_before(y),
+  )
+}
+
 // Only the set of records matters, so neither duplicating nor reordering them changes anything.
 pub proof fn duplicates_change_nothing(
   customer: Text,
@@ -223,19 +242,7 @@ pub proof fn duplicates_change_nothing(
       == merging.is_reload(visit, b.records, policy.reload_gap)
   }
 
-  prove every visit: Visit {
-    qualifies(visit, a, order, policy) == qualifies(visit, b, order, policy)
-  }
-
-  prove every visit: Visit {
-    remains(visit, a, order, policy) == remains(visit, b, order, policy)
-  }
-
-  same_members_sorted(
-    shortlist(a, order, policy).remaining,
-    shortlist(b, order, policy).remaining,
-    (x, y) => x.is_before(y),
-  )
+  same_visits_give_same_credits(a, b, order, policy)
 }
 
 // Only the orders that cost something matter, so adding or removing free ones changes no credit.
@@ -247,17 +254,5 @@ pub proof fn free_orders_change_nothing(a: Journey, b: Journey, order: Order, po
 
   claim credits(a, order, policy) == credits(b, order, policy)
 
-  prove every visit: Visit {
-    qualifies(visit, a, order, policy) == qualifies(visit, b, order, policy)
-  }
-
-  prove every visit: Visit {
-    remains(visit, a, order, policy) == remains(visit, b, order, policy)
-  }
-
-  same_members_sorted(
-    shortlist(a, order, policy).remaining,
-    shortlist(b, order, policy).remaining,
-    (x, y) => x.is_before(y),
-  )
+  same_visits_give_same_credits(a, b, order, policy)
 }
