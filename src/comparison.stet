@@ -3,11 +3,11 @@ import ./corrections {
   Cause, Correction, Stage, is_exact_after, new_stage, old_stage, stage_after, stage_before,
   stage_count,
 }
+import ./earners { Earner }
 import ./journeys { Journey, Order }
 import ./money { Money }
 import ./periods { Period }
 import ./policies { Policy }
-import ./shares { Earner }
 import ./tallies { Tally }
 
 // A credit at each stage.

@@ -1,12 +1,13 @@
 // Goes from the old routine's answer for an order to the new one, a correction at a time.
 import ./attribution
+import ./earners { Earner }
 import ./journeys { Journey, Order, Visit, is_in_order }
 import ./legacy { Legacy }
 import ./merging
 import ./money { Amount }
 import ./old_routine
 import ./policies { Policy, standard_shares }
-import ./shares { Credit, Earner }
+import ./shares { Credit }
 import ./tallies { Tally }
 
 pub table Cause   | title: Str {
@@ -98,7 +99,7 @@ pub spec fn cents_after(
 ) -> Int {
   opaque
   credits_after(correction, journey, order, policy)
-    .sum(credit => if credit.earner() == earner { credit.amount.units } else { 0 })
+    .sum(credit => if Earner.of_credit(credit) == earner { credit.amount.units } else { 0 })
 }
 
 // No policy moves the arithmetic, and only its reload gap moves the double counting. Old and Two

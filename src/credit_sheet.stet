@@ -1,6 +1,8 @@
 // The new credits as CSV, with a row for each visit that shares an order.
 import csv
+import ./earners { Earner }
 import ./journeys { Journey }
+import ./labels
 import ./lookback { Lookback, credits_among }
 import ./periods { Period }
 import ./policies { Policy }
@@ -15,7 +17,7 @@ pub fn write<E>(all: [Journey], policy: Policy, period: Period, add: fn([u8]) fa
       for credit in credits_among(lookback, journey, order, policy) {
         visited = credit.visit.map(visit => "{visit.time}") else ""
         channel = credit.visit?.channel.name() else ""
-        campaign = credit.earner().label()
+        campaign = labels.plain(Earner.of_credit(credit))
         sheet.write_row([journey.customer, order.id, visited, channel, campaign, "{credit.amount}"])
       }
 

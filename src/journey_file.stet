@@ -3,9 +3,9 @@ import csv
 import time { Timestamp }
 import unicode
 import ./journeys { Channel, Journey, Order, Visit }
+import ./labels
 import ./money { Amount, Money }
 import ./policies { Policy }
-import ./shares
 
 type Column = customer | time | channel | campaign | order | value
 
@@ -66,7 +66,7 @@ type Names { channels: Map<Text, Channel>, labels: Set<Text> }
 fn Names.of(policy: Policy) -> Names {
   Names {
     channels: Map.of(policy.channels(), channel => ("{channel.name()}", channel)),
-    labels: Set.of(shares.reserved_labels(policy)),
+    labels: Set.of(labels.reserved(policy)),
   }
 }
 

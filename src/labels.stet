@@ -1,20 +1,36 @@
 // Labels the lines of a report, so that a reader can't take one for another.
 import unicode
+import ./earners { Earner }
 import ./policies { Policy }
-import ./shares { Earner }
 
 pub const total = "Total"
+
+// What an earner is called, however like another's label that looks.
+pub fn plain(earner: Earner) -> Text {
+  match earner {
+    :campaign(name) => name
+    :direct => "(direct)"
+    :unpaid(name) => "({name})"
+    :unattributed => "(unattributed)"
+  }
+}
+
+// The labels of the earners that aren't campaigns, which no campaign may be called.
+pub fn reserved(policy: Policy) -> List<Text> {
+  unpaid = policy.channels().filter(channel => channel.is_unpaid())
+  unpaid.map(channel => plain(Earner.of(channel, ""))) + [plain(:unattributed)]
+}
 
 // A campaign goes by its name, unless that looks like another label. Then it's spelled out.
 pub fn of(earners: [Earner], policy: Policy) -> List<Text> {
   var uses = Map<Text, Int>()
-  for reserved in shares.reserved_labels(policy) + [total] { uses[reserved] = 1 }
+  for label in reserved(policy) + [total] { uses[label] = 1 }
   for earner in earners {
     if earner is :campaign(name) { uses.increment(appearance(name)) }
   }
 
   earners.map(earner => {
-    :campaign(name) = earner else return earner.label()
+    :campaign(name) = earner else return plain(earner)
     seen = appearance(name)
     if uses[seen] > 1 or seen.starts_with("\"") { spelled_out(name) } else { name }
   })

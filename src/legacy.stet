@@ -1,6 +1,6 @@
 // The team's older Python function. legacy.py answers the port by calling old_attribution.py.
+import ./earners { Earner }
 import ./money { Money }
-import ./shares { Earner }
 
 // Times cross as seconds since 1970 and nanoseconds, because Python's datetime stops at
 // microseconds. The campaign comes from `campaign_for`.

@@ -1,9 +1,10 @@
 // Asks the old routine about an order, and checks that its known faults explain the answer.
+import ./earners { Earner }
 import ./journeys { Journey, Order, Visit }
 import ./legacy { Legacy, Record }
 import ./money { Amount, Money }
 import ./policies { standard_shares }
-import ./shares { Earner }
+import ./shares
 import ./tallies { Tally }
 
 // The old routine did something that none of the corrections accounts for.
@@ -68,7 +69,7 @@ fn is_explained(old_answer: Tally, value: Amount, logged: [Visit]) -> Bool {
   paid_out = if logged.size == 2 { value - value.div(5, :half_up) } else { Money(value) }
   expected = shares.split(paid_out, logged, standard_shares)
   var slack = Tally()
-  for credit in expected { slack.get_or_insert(credit.earner(), 0) += 0.01 }
+  for credit in expected { slack.get_or_insert(Earner.of_credit(credit), 0) += 0.01 }
   old_answer.size == slack.size
     and tallies.of(expected).all(
       (earner, amount) => old_answer.get(earner) is some(paid)

@@ -3,13 +3,13 @@ import printf
 import unicode { Align }
 import ./comparison { Comparison, Line }
 import ./corrections { Cause, Correction }
+import ./earners { Earner }
 import ./fates { Fate }
 import ./journeys { Journey, Order }
 import ./labels
 import ./money { Money }
 import ./periods { Period }
 import ./policies { Policy }
-import ./shares { Earner }
 
 pub fn campaigns(comparison: Comparison, period: Period) -> Text {
   orders = comparison.order_count.with_noun("order", "orders")
@@ -94,7 +94,9 @@ fn legend(comparison: Comparison) -> Text {
 // Has a row for each earner, and then one for the total.
 fn campaign_table(comparison: Comparison, headings: [Text], cells: fn(Line) -> List<Text>) -> Text {
   var earners = comparison.lines.keys(), rows: List<List<Text>> = [row("Campaign", headings)]
-  earners.sort_by(earner => (rank(earner), -comparison.lines[earner].new_credit(), earner.label()))
+  earners.sort_by(
+    earner => (rank(earner), -comparison.lines[earner].new_credit(), labels.plain(earner))
+  )
   for at, label in labels.of(earners, comparison.policy) {
     rows.push(row(label, cells(comparison.lines[earners[at]])))
   }

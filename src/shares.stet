@@ -1,7 +1,7 @@
 // Divides a sale among the visits that qualify for it.
-import ./journeys { Channel, Visit, is_in_order }
+import ./journeys { Visit, is_in_order }
 import ./money { Amount, Money }
-import ./policies { Policy, Shares }
+import ./policies { Shares }
 
 // A credit with no visit is unattributed.
 pub data Credit { visit: Visit?, amount: Money }
@@ -168,44 +168,4 @@ spec fn are_in_order(credits: [Credit]) -> Bool {
       and credits[at].visit is some(later)
       and earlier.is_before(later)
   }
-}
-
-// Whose line a credit goes on. A campaign may run on several channels.
-pub type Earner = campaign(Text) | direct | unpaid(Text) | unattributed
-
-pub fn Earner.label(self) -> Text {
-  match self {
-    :campaign(name) => name
-    :direct => "(direct)"
-    :unpaid(name) => "({name})"
-    :unattributed => "(unattributed)"
-  }
-}
-
-pub fn Earner.of(channel: Channel, campaign: Str) -> Earner {
-  match channel {
-    :direct => :direct
-    :unpaid(name) => :unpaid(name.value)
-    else => :campaign(campaign)
-  }
-}
-
-// The labels of the lines that aren't campaigns.
-pub fn reserved_labels(policy: Policy) -> List<Text> {
-  unpaid = policy.channels().filter(channel => channel.is_unpaid())
-  unpaid.map(channel => Earner.of(channel, "").label()) + [Earner.unattributed.label()]
-}
-
-pub fn Credit.earner(self) -> Earner {
-  // No campaign is paid for an unpaid visit, or for another campaign's visit.
-  claim match result {
-    :campaign(name) =>
-      @visit is some(seen) and not seen.channel.is_unpaid() and seen.campaign == name
-    :direct => @visit is some(seen) and seen.channel == :direct
-    :unpaid(name) => @visit is some(seen) and seen.channel is :unpaid(own) and own.value == name
-    :unattributed => @visit is none
-  }
-
-  visit = @visit else return :unattributed
-  Earner.of(visit.channel, visit.campaign)
 }

@@ -1,6 +1,7 @@
 // Adds up an order's credits by whose line they go on.
+import ./earners { Earner }
 import ./money { Money }
-import ./shares { Credit, Earner }
+import ./shares { Credit }
 
 pub type Tally = Map<Earner, Money>
 
@@ -8,10 +9,17 @@ pub fn of(credits: [Credit]) -> Tally {
   claim result.values().sum(amount => amount.units) == credits.sum(credit => credit.amount.units)
   claim every earner: Earner {
     (result.get(earner) else 0).units
-      == credits.sum(credit => if credit.earner() == earner { credit.amount.units } else { 0 })
+      == credits.sum(credit => if Earner.of_credit(credit) == earner {
+        credit.amount.units
+      } else {
+        0
+      })
   }
 
   var totals = Tally()
-  for credit in credits { totals.get_or_insert(credit.earner(), 0) += credit.amount }
+  for credit in credits {
+    totals.get_or_insert(Earner.of_credit(credit), 0) += credit.amount
+  }
+
   totals
 }
