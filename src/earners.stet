@@ -2,15 +2,13 @@
 import ./journeys { Channel }
 import ./shares { Credit }
 
+pub type UnpaidChannel = Channel where it.is_unpaid()
+
 // A campaign may run on several channels.
-pub type Earner = campaign(Text) | direct | unpaid(Text) | unattributed
+pub type Earner = campaign(Text) | unpaid(UnpaidChannel) | unattributed
 
 pub fn Earner.of(channel: Channel, campaign: Str) -> Earner {
-  match channel {
-    :direct => :direct
-    :unpaid(name) => :unpaid(name.value)
-    else => :campaign(campaign)
-  }
+  if channel.is_unpaid() { :unpaid(channel) } else { :campaign(campaign) }
 }
 
 pub fn Earner.of_credit(credit: Credit) -> Earner {
@@ -18,9 +16,7 @@ pub fn Earner.of_credit(credit: Credit) -> Earner {
   claim match result {
     :campaign(name) =>
       credit.visit is some(seen) and not seen.channel.is_unpaid() and seen.campaign == name
-    :direct => credit.visit is some(seen) and seen.channel == :direct
-    :unpaid(name) =>
-      credit.visit is some(seen) and seen.channel is :unpaid(own) and own.value == name
+    :unpaid(channel) => credit.visit is some(seen) and seen.channel == channel
     :unattributed => credit.visit is none
   }
 

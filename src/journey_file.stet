@@ -19,8 +19,7 @@ pub type Problem =
   | not_one_kind
   | unknown_channel(known: List<Text>)
   | no_campaign
-  | direct_has_campaign
-  | unpaid_has_campaign
+  | unpaid_has_campaign(Channel)
   | reserved_campaign(labels: List<Text>)
   | bad_value
   | ambiguous_value
@@ -28,21 +27,21 @@ pub type Problem =
   | too_much_money
 
 table message(problem: Problem) -> Text {
-  :no_customer               => "the customer is missing"
-  :bad_time                  => "the time should look like 2026-03-01T09:30:00Z, or end in an offset"
-  :inexact_time              => "the time can't be finer than a nanosecond, or in a leap second"
-  :not_one_kind              => "a row needs either a channel, or an order and a value, but not both"
-  :unknown_channel(known)    => "the channel should be one of {known.join(", ")}"
-  :no_campaign               => "the campaign is missing"
-  :direct_has_campaign       => "a direct arrival can't have a campaign"
-  :unpaid_has_campaign       => "an unpaid visit can't have a campaign"
-  :reserved_campaign(labels) => "a campaign can't be called {labels.join(" or ")}"
-  :bad_value                 => "the value should be a whole number of cents, from 0.00 up, such as 12.50"
-  :ambiguous_value           =>
+  :no_customer                  => "the customer is missing"
+  :bad_time                     => "the time should look like 2026-03-01T09:30:00Z, or end in an offset"
+  :inexact_time                 => "the time can't be finer than a nanosecond, or in a leap second"
+  :not_one_kind                 => "a row needs either a channel, or an order and a value, but not both"
+  :unknown_channel(known)       => "the channel should be one of {known.join(", ")}"
+  :no_campaign                  => "the campaign is missing"
+  :unpaid_has_campaign(:direct) => "a direct arrival can't have a campaign"
+  :unpaid_has_campaign(_)       => "an unpaid visit can't have a campaign"
+  :reserved_campaign(labels)    => "a campaign can't be called {labels.join(" or ")}"
+  :bad_value                    => "the value should be a whole number of cents, from 0.00 up, such as 12.50"
+  :ambiguous_value              =>
     "the value can't end in a point and three digits, which could be thousands or decimals: "
       + "write two decimals and nothing between thousands, as in 12990.00 or 12.99"
-  :repeated_order            => "an earlier row has the same order"
-  :too_much_money            => "the orders add up to more than {money.max_amount.text().with_commas()}"
+  :repeated_order               => "an earlier row has the same order"
+  :too_much_money               => "the orders add up to more than {money.max_amount.text().with_commas()}"
 }
 
 pub data BadRow { line: Size, problem: Problem }
@@ -104,8 +103,7 @@ pub fn read_time(cell: Str) -> Timestamp {
 }
 
 fn check_campaign(campaign: Str, channel: Channel, names: Names) {
-  if channel == :direct and not campaign.is_empty() { fail Problem.direct_has_campaign }
-  if channel.is_unpaid() and not campaign.is_empty() { fail Problem.unpaid_has_campaign }
+  if channel.is_unpaid() and not campaign.is_empty() { fail Problem.unpaid_has_campaign(channel) }
   if not channel.is_unpaid() and campaign.is_empty() { fail Problem.no_campaign }
   if names.labels.has(campaign) { fail Problem.reserved_campaign(names.labels.keys()) }
 }

@@ -69,7 +69,7 @@ test "a bad row is refused with its line" {
       :unknown_channel(["search", "affiliate", "email", "social", "display", "direct"]),
     ),
     ("ann,{noon},email,,,", :no_campaign),
-    ("ann,{noon},direct,spring,,", :direct_has_campaign),
+    ("ann,{noon},direct,spring,,", :unpaid_has_campaign(:direct)),
     ("ann,{noon},email,(direct),,", :reserved_campaign(["(direct)", "(unattributed)"])),
     ("ann,{noon},email,(unattributed),,", :reserved_campaign(["(direct)", "(unattributed)"])),
     ("ann,{noon},,,B,", :bad_value),

@@ -9,8 +9,7 @@ pub const total = "Total"
 pub fn plain(earner: Earner) -> Text {
   match earner {
     :campaign(name) => name
-    :direct => "(direct)"
-    :unpaid(name) => "({name})"
+    :unpaid(channel) => "({channel.name()})"
     :unattributed => "(unattributed)"
   }
 }
@@ -18,7 +17,7 @@ pub fn plain(earner: Earner) -> Text {
 // The labels of the earners that aren't campaigns, which no campaign may be called.
 pub fn reserved(policy: Policy) -> List<Text> {
   unpaid = policy.channels().filter(channel => channel.is_unpaid())
-  unpaid.map(channel => plain(Earner.of(channel, ""))) + [plain(:unattributed)]
+  unpaid.map(channel => plain(:unpaid(channel))) + [plain(:unattributed)]
 }
 
 // A campaign goes by its name, unless that looks like another label. Then it's spelled out.

@@ -11,12 +11,11 @@ pub port Legacy {
 }
 
 // The old routine knows nothing of channels, and sorts ties by campaign. So each earner goes by a
-// name that's no other's, and that sorts as its visits do: direct, other unpaid channels, and then
-// campaigns, whatever those are called.
+// name that's no other's, and that sorts as its visits do in a tie: unpaid channels with direct
+// first, and then campaigns, whatever those are called.
 pub fn campaign_for(earner: Earner) -> Text? {
   match earner {
-    :direct => ""
-    :unpaid(name) => "1" + name
+    :unpaid(channel) => if channel == :direct { "" } else { "1" + channel.name() }
     :campaign(name) => "2" + name
     :unattributed => none
   }
@@ -25,7 +24,7 @@ pub fn campaign_for(earner: Earner) -> Text? {
 pub fn earner_for(campaign: Str) -> Earner? {
   claim every earner: Earner { (result == earner) == (campaign_for(earner) == campaign) }
 
-  if campaign.is_empty() { return :direct }
-  if campaign.strip_prefix("1") is some(name) { return :unpaid(name) }
+  if campaign.is_empty() { return :unpaid(:direct) }
+  if campaign.strip_prefix("1") is some(name) { return :unpaid(:unpaid(Frozen.of("{name}"))) }
   :campaign(try campaign.strip_prefix("2"))
 }

@@ -107,7 +107,6 @@ fn campaign_table(comparison: Comparison, headings: [Text], cells: fn(Line) -> L
 
 table rank(earner: Earner) -> Int {
   :campaign(_)  => 0
-  :direct       => 1
   :unpaid(_)    => 1
   :unattributed => 2
 }
