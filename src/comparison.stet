@@ -74,6 +74,7 @@ spec fn is_changed_by(correction: Correction, stages: [Tally; stage_count]) -> B
 
 pub type Comparison {
   pub readonly policy: Policy,
+  pub readonly period: Period,
   pub readonly lines: Map<Earner, Line> = Map(),
   pub readonly order_count: Int = 0,
   pub readonly sales: Money = 0,
@@ -114,7 +115,9 @@ pub type Comparison {
     @changed_counts[Int(correction)] == @added.count(each => is_changed_by(correction, each.stages))
   }
 
-pub fn Comparison.new(policy: Policy) -> Comparison { Comparison { policy } }
+pub fn Comparison.new(policy: Policy, period: Period = Period {}) -> Comparison {
+  Comparison { policy, period }
+}
 
 spec fn orders_in(added: [Added]) -> [(Journey, Order)] {
   added.map(each => (each.journey, each.order))
@@ -125,8 +128,9 @@ spec fn orders_of(all: [Journey], period: Period) -> [(Journey, Order)] {
 }
 
 pub fn Comparison.of(all: [Journey], policy: Policy, period: Period) -> Comparison {
+  claim if succeeds { identical(result.policy, policy) and result.period == period }
+
   // Each of the period's orders is added once, with its own customer's whole journey.
-  claim if succeeds { identical(result.policy, policy) }
   claim if succeeds { orders_in(result.added) == orders_of(all, period) }
   claim if succeeds {
     result.sales.units
@@ -134,7 +138,7 @@ pub fn Comparison.of(all: [Journey], policy: Policy, period: Period) -> Comparis
       and result.order_count == all.sum(journey => period.orders_of(journey).size)
   }
 
-  var comparison = Comparison.new(policy)
+  var comparison = Comparison.new(policy, period)
   for done, journey in all {
     invariant orders_in(comparison.added) == orders_of(all[..done], period)
 

@@ -102,8 +102,7 @@ fn run(command: Command, add: fn([u8]) fails io.Error) {
     }
     :compare(file, rules, ends) => {
       policy = read_policy(rules)
-      period = ends.period()
-      add(report.campaigns(Comparison.of(read_journeys(file, policy), policy, period), period))
+      add(report.campaigns(Comparison.of(read_journeys(file, policy), policy, ends.period())))
     }
     :explain(file, id, rules) => {
       policy = read_policy(rules)

@@ -11,12 +11,12 @@ import ./money { Money }
 import ./periods { Period }
 import ./policies { Policy }
 
-pub fn campaigns(comparison: Comparison, period: Period) -> Text {
+pub fn campaigns(comparison: Comparison) -> Text {
   orders = comparison.order_count.with_noun("order", "orders")
   old_total = amount(comparison.total().old_credit())
   summary =
     "{orders}, worth {amount(comparison.sales)}. The old routine accounts for {old_total}.\n"
-  period_line(period)
+  period_line(comparison.period)
     + [summary, by_cause(comparison), by_correction(comparison), legend(comparison)].join("\n")
 }
 
