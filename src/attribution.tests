@@ -30,7 +30,7 @@ test "visits are put in order, and ties go by campaign" {
     == [("a", 40), ("b", 20), ("c", 40)]
 }
 
-test "ties within a campaign go by channel, as README.md lists them" {
+test "ties within a campaign go by channel, as NOTES.md lists them" {
   channels: List<Channel> = [:search, :affiliate, :email, :social, :display]
   order = Order { time: Timestamp.of(purchased), id: "this", value: 100 }
   journey = Journey.new("ann", channels.reversed().map(channel => visit(1h, "a", channel)), [order])

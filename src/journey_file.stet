@@ -98,7 +98,10 @@ pub fn read_time(cell: Str) -> Timestamp {
   time = Timestamp.parse(cell) catch _ { fail Problem.bad_time }
   fraction = cell.cut('.').1 else ""
   digits = fraction[..fraction.skip(0, decimal_digits)].trim_end_chars("0")
-  if digits.size > 9 or cell[16..].starts_with(":60") { fail Problem.inexact_time }
+
+  // The time has been parsed, so all that comes before its seconds has a fixed width.
+  is_leap_second = cell["YYYY-MM-DDThh:mm:".size..].starts_with("60")
+  if digits.size > 9 or is_leap_second { fail Problem.inexact_time }
   time
 }
 
@@ -169,7 +172,9 @@ fn Layout.read(self, cells: [Text], line: Size) -> Row {
 
 fn Layout.cell(self, cells: [Text], column: Column) -> Str { trim(cells[@places[Int(column)]]) }
 
-// Moves to the next row that isn't blank, and returns false if there's none.
+// Moves to the next row that isn't blank, and returns false if there's none. A blank cell may have
+// characters that only `trim` ignores (the direction marks), around ones that only `is_blank` does
+// (U+200C and U+200D, which count around a name).
 fn next_row(edit reader: csv.Reader) -> Bool {
   while reader.next() {
     if not reader.row.all(cell => trim(cell).is_blank()) { return true }

@@ -1,5 +1,5 @@
 // Checks the commands' output against a slow model, which is written from the rules in README.md
-// and calls none of the program's code.
+// and NOTES.md (which has those for ties and spare cents), and calls none of the program's code.
 import csv
 import server/scenarios { run_command, write_file }
 import ./main

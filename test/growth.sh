@@ -46,5 +46,7 @@ write_journeys 30000 100000 among; expect_rows 300000
 timeout 60 "$PROGRAM" compare journeys.csv > report
 
 # With the longest reload gap, any of a customer's records could be a reload of the very first.
+# That leaves one visit for each of the 50 campaigns. The first 5 orders have 10 of them each, and
+# every later order has one unattributed row.
 echo 'reload 3650d' > policy.txt
-write_journeys 1 50 among; expect_rows 30045
+write_journeys 1 50 among; expect_rows $((5 * 10 + (30000 - 5)))

@@ -5,7 +5,8 @@ set -eu
 "$PROGRAM" invent --customers 50000 > journeys.csv
 "$PROGRAM" split journeys.csv > credits.csv
 
-# Each order's credits add up to its value. Both are counted in cents.
+# Each order's credits add up to its value. Both are counted in cents. An order's id is
+# field 5 of the journeys and field 2 of the credits, and the amount is field 6 of both.
 tr -d '".' < journeys.csv > journeys.cents
 tr -d '".' < credits.csv > credits.cents
 awk -F, '
@@ -18,27 +19,38 @@ awk -F, '
   }
 ' journeys.cents credits.cents
 
-# Logging every visit twice, and reversing the rows, changes no new credit.
+# Logging every visit twice, and reversing the rows, changes no new credit. A visit's row is one
+# that ends in two commas, since it has no order or value.
 {
   head -n 1 journeys.csv
   { tail -n +2 journeys.csv; grep ',,$' journeys.csv; } | sort -r
 } > doubled.csv
 "$PROGRAM" split doubled.csv | cmp - credits.csv
 
-# In the comparison, it changes the old credits and not the new ones.
-column() { awk -v field="$1" 'NR >= 4 && NR <= 12 { print $1, $field }' "$2"; }
+# Prints each line's label and one of its amounts, from a report's first table. No made-up campaign
+# has a space in its name, so the label is field 1 and the amounts are these.
+old=2 arithmetic=3 double_counting=4 new=6
+column() {
+  awk -v field="$1" '
+    is_in_table { print $1, $field }
+    $1 == "Campaign" { is_in_table = 1 }
+    $1 == "Total" { exit }
+  ' "$2"
+}
+
+# In the comparison, doubling the visits changes the old credits and not the new ones.
 "$PROGRAM" compare journeys.csv > report
 "$PROGRAM" compare doubled.csv > doubled.report
-test "$(column 6 report)" = "$(column 6 doubled.report)"
-test "$(column 2 report)" != "$(column 2 doubled.report)"
+test "$(column $new report)" = "$(column $new doubled.report)"
+test "$(column $old report)" != "$(column $old doubled.report)"
 
 # Other windows and shares move the new credits, but not Old, Arithmetic or Double counting.
 printf 'advertising search 2d\nadvertising display 3650d\nshares 0 0 100\n' > policy.txt
 "$PROGRAM" compare --policy policy.txt journeys.csv > policy.report
-for field in 2 3 4; do
+for field in $old $arithmetic $double_counting; do
   test "$(column $field report | sort)" = "$(column $field policy.report | sort)"
 done
-test "$(column 6 report | sort)" != "$(column 6 policy.report | sort)"
+test "$(column $new report | sort)" != "$(column $new policy.report | sort)"
 
 # Under last-click credit, each order has just one row.
 "$PROGRAM" split --policy policy.txt journeys.csv > policy.csv
@@ -57,7 +69,8 @@ done
 sort periods.csv > periods.sorted
 tail -n +2 credits.csv | sort | cmp - periods.sorted
 
-# The count of orders, their worth and the old routine's total.
+# The count of orders, their worth and the old routine's total, added up over lines such as
+# "9 orders, worth 814.99. The old routine accounts for 795.00."
 summary() {
   grep ' orders, worth ' "$1" | tr -d ',.' |
     awk '{ count += $1; worth += $4; old += $NF } END { printf "%d %.0f %.0f", count, worth, old }'
