@@ -1,18 +1,78 @@
 # Who gets credit for sales
-`credit` divides each sale among the advertising visits that led to it. It also runs the same
-journeys through the team's older Python function, legacy/old_attribution.py, and brings in one
-correction at a time to explain each campaign's change.
+A marketing team judges its campaigns by the sales that are credited to them. The command `credit`
+reads a file of customers' visits and orders, and divides each sale among the advertising visits
+that led to it.
 
-## Running it
-Build it with `stet release -o out/credit`, which needs Python 3.11 or later and a C compiler. Keep
-the folder out/credit.foreign beside the program.
+It replaces the team's old routine, the Python function in legacy/old_attribution.py. Both give 40%
+of a sale to the first visit, 40% to the last and 20% to those between. But the old routine gets
+three things wrong:
+- It loses 20% of a sale that has only two visits.
+- It rounds each share by itself, which loses or invents cents.
+- It counts a reload, or a record that was logged twice, as another visit.
 
-    out/credit invent --customers 5000 --seed 7 | out/credit compare -   # made-up journeys
-    out/credit explain examples/journeys.csv D1    # what became of one order's visits
-    out/credit split examples/journeys.csv         # every order's new credits, as CSV
+The new rules also change the team's policy on old visits, repeat purchases and direct arrivals.
+`credit` can run the same journeys through both, to show how much of each campaign's change comes
+from mending those faults, and how much from policy.
+
+## Splitting sales
+Run these examples from the project's top folder. First build the program, which needs Python 3.11
+or later and a C compiler. Keep the folder out/credit.foreign beside it.
+
+    stet release -o out/credit
+
+The input has a row for each visit and each order. These are two of the customers in
+[examples/journeys.csv](examples/journeys.csv):
+
+    customer,time,channel,campaign,order,value,note
+    bob,2026-03-02T08:00:00Z,social,spring,,,
+    bob,2026-03-03T08:00:00Z,search,shoes,,,
+    bob,2026-03-04T08:00:00Z,email,newsletter,,,
+    bob,2026-03-04T08:30:00Z,,,B1,49.99,the old shares round up to 50.00
+    dev,2026-03-07T10:00:00Z,social,spring,,,
+    dev,2026-03-08T20:00:00Z,display,banners,,,
+    dev,2026-03-08T20:01:00Z,display,banners,,,a reload
+    dev,2026-03-08T20:04:00Z,display,banners,,,another
+    dev,2026-03-08T20:15:00Z,,,D1,120.00,
+
+`split` prints every order's credits as CSV.
+
+    out/credit split examples/journeys.csv
+
+These are its rows for those two customers:
+
+    customer,order,visited,channel,campaign,credit
+    bob,B1,2026-03-02T08:00:00Z,social,spring,20.00
+    bob,B1,2026-03-03T08:00:00Z,search,shoes,10.00
+    bob,B1,2026-03-04T08:00:00Z,email,newsletter,19.99
+    dev,D1,2026-03-07T10:00:00Z,social,spring,60.00
+    dev,D1,2026-03-08T20:00:00Z,display,banners,60.00
+
+Bob's three visits divide his order 40/20/40, and add up to exactly 49.99. Dev's two reloads are
+part of one visit to the banners, so he made two visits, and each gets half.
+
+## The new rules
+1. **Duplicates.** Identical visit records count once.
+2. **Reloads.** A record at most the reload gap after another of the same customer, channel and
+   campaign is part of the same visit, which keeps the time of its first record.
+3. **Windows.** A visit can earn for as long as its channel's window. A visit after the purchase
+   can't earn.
+4. **Repeats.** A purchase uses up the visits before it, so the next one can't credit them. An
+   order of 0.00 uses up none, though it's counted and reported like any other.
+5. **Direct.** Unpaid visits, such as direct arrivals, earn only if no advertising visit is left.
+   Then they share the sale, whichever unpaid channels they came by.
+6. **Shares.** The first visit, those between together, and the last each get their percentage. Two
+   visits divide the sale in the ratio of first to last, or in halves if both are 0, and one gets it
+   all. With none, the sale is unattributed. A visit whose exact share is 0% doesn't earn.
+
+[NOTES.md](NOTES.md) has the finer points, such as ties and who gets a spare cent.
+
+## Comparing with the old routine
+`compare` starts from the old routine's credits, and brings in one correction at a time.
+
     out/credit compare examples/journeys.csv
 
-The last of those prints this, and then a key to the corrections. A dot means no change.
+It prints these two tables, and then a key to the corrections. The first groups each campaign's
+change by its cause, and the second shows each correction. A dot means no change.
 
     9 orders, worth 814.99. The old routine accounts for 795.00.
 
@@ -36,13 +96,24 @@ The last of those prints this, and then a key to the corrections. A dot means no
     (unattributed)           .         .           .        .        .   +25.00       .
     Total               +20.00     -0.01           .        .        .        .       .
 
-Each correction is measured on top of those to its left. Where two overlap, as when a reload is
-also too old, the earlier one gets the change.
+Two visits and Rounding mend the arithmetic, Duplicates and Reloads mend the double counting, and
+the rest are policy. Each correction is measured on top of those to its left. Where two overlap, as
+when a reload is also too old, the earlier one gets the change.
 
-The file is a CSV with the columns `customer`, `time`, `channel`, `campaign`, `order` and `value`,
-as in [examples/journeys.csv](examples/journeys.csv). A visit's row has a channel and a campaign
-(none for an unpaid channel, such as `direct`), and an order's row has an order and a value. Times
-are RFC 3339, and are compared to the nanosecond. One bad row refuses the whole file.
+`explain` says what became of each of a customer's visits for one order, and shows the same tables
+for just that order.
+
+    out/credit explain examples/journeys.csv D1
+
+`invent` makes up journeys to try the program on. In place of a file, `-` reads standard input.
+
+    out/credit invent --customers 5000 --seed 7 | out/credit compare -
+
+## The file of journeys
+The file is a CSV with the columns `customer`, `time`, `channel`, `campaign`, `order` and `value`.
+A visit's row has a channel and a campaign (none for an unpaid channel, such as `direct`), and an
+order's row has an order and a value. Times are written as in the example (RFC 3339), and are
+compared to the nanosecond. One bad row refuses the whole file.
 
 A value has a point before its cents, and nothing between thousands. One that ends in a point and
 exactly three digits refuses the file, since `12.990` could mean either `12990.00` or `12.99`. Write
@@ -54,27 +125,9 @@ Two kinds of damage leave a valid CSV, so they give a wrong answer with no warni
 - Two stray quotes in an ignored column, such as `note`, can hide rows. All that lies between them
   is read as one cell.
 
-The exit code is 1 for a bad file, a bad policy or an unknown order, 2 for a wrong argument or a
-file that can't be read, 3 if output was lost, and 4 if no correction explains one of the old
-routine's answers. An option that's given twice is a wrong argument, even with the same value.
-
-## The new rules
-1. **Duplicates.** Identical visit records count once.
-2. **Reloads.** A record at most the reload gap after another of the same customer, channel and
-   campaign is part of the same visit, which keeps the time of its first record.
-3. **Windows.** A visit can earn for as long as its channel's window. A visit after the purchase
-   can't earn.
-4. **Repeats.** A purchase uses up the visits before it, so the next one can't credit them. An
-   order of 0.00 uses up none, though it's counted and reported like any other.
-5. **Direct.** Unpaid visits, such as direct arrivals, earn only if no advertising visit is left.
-   Then they share the sale, whichever unpaid channels they came by.
-6. **Shares.** The first visit, those between together, and the last each get their percentage. Two
-   visits divide the sale in the ratio of first to last, or in halves if both are 0, and one gets it
-   all. With none, the sale is unattributed. A visit whose exact share is 0% doesn't earn.
-
 ## Setting a policy
 `split`, `compare` and `explain` take `--policy POLICY`, which names a text file of the channels and
-numbers for those rules. `credit policy` prints the defaults in that form:
+numbers for those rules. `out/credit policy` prints the defaults in that form:
 
     advertising search 30d
     advertising affiliate 30d
@@ -85,12 +138,17 @@ numbers for those rules. `credit policy` prints the defaults in that form:
     reload 30m
     shares 40 20 40
 
-Whatever a file doesn't mention keeps its default, so this is a whole policy:
+Whatever a file doesn't mention keeps its default, so
+[examples/last-click.txt](examples/last-click.txt) is a whole policy:
 
     # Last click, with two channels of our own
     advertising sms 48h
     unpaid organic 7d
     shares 0 0 100
+
+This splits the example under it:
+
+    out/credit split --policy examples/last-click.txt examples/journeys.csv
 
 - An `advertising` or `unpaid` line sets a channel's window, and adds the channel if it's new. A
   name is lower-case ASCII letters, digits, `_` and `-`, and isn't `unattributed`. The six above
@@ -106,7 +164,7 @@ Whatever a file doesn't mention keeps its default, so this is a whole policy:
 ## Reporting on one period
 `split` and `compare` take `--from WHEN` and `--before WHEN`, together or alone. This is March:
 
-    out/credit compare --from 2026-03-01 --before 2026-04-01 journeys.csv
+    out/credit compare --from 2026-03-01 --before 2026-04-01 examples/journeys.csv
 
 WHEN is a date, which means the start of that day in UTC, or a time as the journeys have it, such as
 `2026-03-01T00:00:00-05:00`. Only the orders placed at or after `--from`, and earlier than
@@ -115,6 +173,15 @@ WHEN is a date, which means the start of that day in UTC, or a time as the journ
 An order's credits are the same in any period that has it. A February visit can earn for a March
 order, unless a February purchase used it up, so pass the whole export and not just the month's
 rows. A bad row refuses the file, whatever its time.
+
+## Exit codes
+| Code | What it means |
+|-|-|
+| 1 | The file or the policy is bad, or the file doesn't have the order to explain. |
+| 2 | An argument is wrong, or a file can't be read. An option that's given twice is wrong, even with the same value. |
+| 3 | Some of the output was lost. |
+| 4 | No correction explains one of the old routine's answers. |
+| 101 | The program had to stop. If the Python's process is killed, `compare` prints no report and exits with this code. |
 
 ## What's proved
 The proofs start from the policy, the period and the journeys that were read, and stop at the
