@@ -184,79 +184,82 @@ rows. A bad row refuses the file, whatever its time.
 | 101 | The program had to stop. If the Python's process is killed, `compare` prints no report and exits with this code. |
 
 ## What's proved
-The proofs start from the policy, the period and the journeys that were read, and stop at the
-numbers that are handed over to be printed. They hold under any policy. They cover runs that finish,
-and not one that overflows or runs out of memory. The limit on a file's sales is there to prevent an
-overflow, and that's tested.
+These promises are proved for any journeys, under any policy and in any period:
+- **No money is lost or invented.** An order's credits add up exactly to its value, including any
+  left unattributed, and none is negative.
+- **Only a visit that qualifies earns.** Nothing goes to a visit after the purchase or outside its
+  channel's window, to a reload, or to a visit that an earlier order of 0.01 or more used up.
+- **Logging a visit twice changes nothing.** Duplicating or reordering visit records never changes
+  an order's new credits. Nor does adding or removing other orders of 0.00.
+- **Every change is accounted for.** A campaign's old credit plus its changes is its new credit,
+  by correction or by cause, and that's what `split` gives it.
+- **Policy is never blamed on double counting.** Double counting is just the change from Duplicates
+  and Reloads, and a customer with no duplicate or reload adds nothing to it.
 
-The very edge of a window or of the reload gap is only tested. That means a visit that's exactly as
-old as its window, a record that's exactly the gap after another, or one within a microsecond of
-either.
+### Where the proofs stop
+- They start from the policy, the period and the journeys that were read, and stop at the numbers
+  that are handed over to be printed.
+- They cover runs that finish, and not one that overflows or runs out of memory. The limit on a
+  file's sales is there to prevent an overflow, and that's tested.
+- The very edge of a window or of the reload gap is only tested. That means a visit that's exactly
+  as old as its window, a record that's exactly the gap after another, or one within a microsecond
+  of either.
+- Nothing is proved about the Python. Instead, each answer that it gives is checked to be what its
+  known faults would give, within a cent for each record. That's a loose check on an order with
+  thousands of records, where another fault could pass as Rounding.
 
-For any order, under the new rules:
-- Its credits add up exactly to its value, including any left unattributed. None is negative.
-- Nothing goes to a visit after the purchase or outside its channel's window, to a reload, or to a
-  visit that an earlier order of 0.01 or more used up.
+### The smaller promises
+These are proved too.
 - A sale is unattributed only if no visit qualifies, and goes to unpaid visits only if no
   advertising visit does.
 - Each visit that's left after rules 1 to 5 has exactly one credit, or none if rule 6 gives it 0%.
   The credits are in order of time. Each is less than a cent from its exact share, and belongs to
   the visit's own campaign or unpaid channel.
-- Duplicating or reordering visit records never changes its credits. Nor does adding or removing
-  other orders of 0.00.
 - `explain` marks one record as sharing the sale for each visit that has a credit. For every other
   record, it gives the first rule that leaves it out.
-
-For any period:
-- It has just the orders placed at or after its start and earlier than its end. With neither end, it
-  has them all.
-- When it ends just where the next begins, no order is in both, and none falls between them.
-
-For any comparison that's produced:
-- Each of the period's orders is added once, with the customer's whole journey, and no other order
-  is. Each of a line's amounts is the sum of what those orders give it.
+- A period has just the orders between its ends, and with neither end it has them all. Two periods
+  that meet share no order and miss none.
+- A comparison adds each of the period's orders once, and no other. Each amount or change is the sum
+  of what those orders give its line. The Total is the sum of the lines, and from Rounding on it
+  equals the sales.
 - Old is what the Python answered when it was given the order and all of the customer's records. If
   it credits nobody, the sale is unattributed.
-- Visits at the same moment are given to the Python under names that sort in the new rules' order,
-  so that it can break ties the same way. This assumes that advertising visits have a campaign and
-  unpaid ones don't. Refusing any other row is only tested.
-- The Two visits correction changes only orders that have exactly two records up to the purchase.
-- After Rounding, an order is split among all of the customer's records up to the purchase. Each
-  correction from Duplicates to Direct takes away just the records that its own rule names.
-- The Shares correction divides the sale by the policy's shares, among the visits that are left.
-  When a report has no such column, it has changed nothing.
-- A line's New is what `split` gives it. The Total is the sum of the lines, and from Rounding on it
-  equals the sales.
-- A line's old credit plus its changes is its new credit, whether by correction or by cause. The
-  change under a correction is the difference that it makes to that line's orders.
-- Double counting is just the change from Duplicates and Reloads. A customer with no duplicate or
-  reload adds nothing to it.
+- Visits at the same moment are given to the Python under names that sort in the new rules' order.
+  This assumes that advertising visits have a campaign and unpaid ones don't.
+- Two visits changes only orders that have exactly two records up to the purchase, and after
+  Rounding an order is split among all such records. Each correction from Duplicates to Direct takes
+  away just the records that its own rule names. Shares divides the sale among those that are left,
+  and has changed nothing if a report leaves it out.
 - An order counts as changed by a correction exactly if that changes what some line gets from it, so
   losing a share of 0.00 isn't a change.
 - Changing windows or shares can't move Old, Arithmetic or Double counting, and changing the reload
   gap can't move Old or Arithmetic. This assumes that the Python always gives the same answer to the
   same question.
 
-**Checked on every order that's compared:** the Python's answer is what its known faults would give,
-within a cent for each record. Nothing is proved about the Python. That the check accepts its real
-answers, and refuses others, is only tested.
+## What's only tested
+`split`, `compare` and `explain` are tested against a separate slow model, which has its own version
+of the old routine, under the defaults and under generated policies and periods. These parts have
+tests and no proof:
+- Reading the file, a policy and the arguments is only tested, and so is finding the order to
+  explain. That includes ignoring invisible characters around a cell. It also includes refusing a
+  visit whose campaign doesn't suit its channel, a value such as `12.990`, a bare CR in a policy or
+  an option that's given twice.
+- All that's printed is only tested. That includes that `split` has rows for just the period's
+  orders, that `compare` has no line that they don't give it, and that no two lines have the same
+  label.
+- It's only tested that the check on the Python accepts its real answers and refuses others, and
+  that an order of 0.00 changes no other order's old credits.
+- So are the default numbers, the order of visits at the same moment, who gets a spare cent, making
+  up journeys, and the time that a run takes.
 
-**Only tested:**
-- Reading the file and its times, a policy and a period's ends, and finding the order to explain.
-  That includes ignoring invisible characters around a cell, and refusing a value such as `12.990`,
-  a bare CR in a policy or an option that's given twice.
-- That an order of 0.00 changes no other order's old credits.
-- The default numbers, the order of visits at the same moment, and who gets a spare cent.
-- All that's printed. That includes that `split` has rows for just the period's orders, that
-  `compare` has no line that they don't give it, and that no two lines have the same label.
-- Making up journeys, and the time that a run takes.
-
-`split`, `compare` and `explain` are checked against a separate slow model, which has its own
-version of the old routine, under the defaults and under generated policies and periods.
-
+## Speed and memory
 The file is held in memory. Half a million customers (3.6 million rows) took 890 MB, with about 3
-seconds to split and 18 to compare. For each order, `split` goes back only to the previous order of
-0.01 or more, and no further than the windows reach. `compare` has to give the old routine all of
-the customer's records. So one customer with 10,000 records and 1,000 orders took about 15 seconds
-to compare, and twice as many take four times as long. `split` grows that way too if those orders
-are all free and the visits are still in their windows: it took 2 seconds, for 5 million rows.
+seconds to split and 15 to compare.
+
+One very busy customer is slow to compare, since the old routine has to be given all of their
+records for each order. With 10,000 records and 1,000 orders that took about 15 seconds, and twice
+as many take four times as long.
+
+For each order, `split` goes back only to the previous order of 0.01 or more, and no further than
+the windows reach. So it slows down in that way only if the orders are all free and the visits are
+still in their windows. It then took 2 seconds to print 5 million rows.
