@@ -246,10 +246,6 @@ spec fn pays_the_same(a: Tally, b: Tally) -> Bool {
 fn is_changed(earlier: Tally, later: Tally) -> Bool {
   claim result == not pays_the_same(earlier, later)
 
-  prove if paid(earlier) == paid(later) {
-    every earner: Earner { paid(earlier).get(earner) == paid(later).get(earner) }
-  }
-
   paid(earlier) != paid(later)
 }
 
