@@ -193,8 +193,8 @@ These promises are proved for any journeys, under any policy and in any period:
   an order's new credits. Nor does adding or removing other orders of 0.00.
 - **Every change is accounted for.** A campaign's old credit plus its changes is its new credit,
   by correction or by cause, and that's what `split` gives it.
-- **Policy is never blamed on double counting.** Double counting is just the change from Duplicates
-  and Reloads, and a customer with no duplicate or reload adds nothing to it.
+- **Double counting is kept apart from policy.** It's just the change from Duplicates and Reloads,
+  and a customer with no duplicate or reload adds nothing to it.
 
 ### Where the proofs stop
 - They start from the policy, the period and the journeys that were read, and stop at the numbers
@@ -219,9 +219,9 @@ These are proved too.
   record, it gives the first rule that leaves it out.
 - A period has just the orders between its ends, and with neither end it has them all. Two periods
   that meet share no order and miss none.
-- A comparison adds each of the period's orders once, and no other. Each amount or change is the sum
-  of what those orders give its line. The Total is the sum of the lines, and from Rounding on it
-  equals the sales.
+- A comparison adds each of the period's orders once, with the customer's whole journey, and no
+  other order. Each amount or change is the sum of what those orders give its line. The Total is the
+  sum of the lines, and from Rounding on it equals the sales.
 - Old is what the Python answered when it was given the order and all of the customer's records. If
   it credits nobody, the sale is unattributed.
 - Visits at the same moment are given to the Python under names that sort in the new rules' order.
